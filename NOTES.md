@@ -1,0 +1,41 @@
+# Notes
+
+## Open questions
+The brief leaves these open. Each says what the app does until the owner decides otherwise.
+
+- **Is there a press for the first note?** No. It has no note before it to be higher or lower than, so the page draws it and asks about the second.
+- **May a customer start in the middle of a tune?** No. Presses are compared with a piece from its first note. To make a later theme findable, enter it as a piece of its own.
+- **Does "at his level" include easier editions?** Yes. He's shown editions at his level or below, and the hardest one that's in stock is suggested.
+- **How long is a copy kept?** Until someone ends the reservation. Fourteen days after it's set aside the counter marks it overdue, and the seller decides.
+- **Which currency?** US dollars, set in share/editions.stet. Customers pay in the shop.
+
+## Rules that always hold
+### Who may do what
+- A **visitor** can search by tune, browse the catalog, and see and hear each opening.
+- A **customer** is anyone who has joined. They can also reserve a copy, and see and cancel their own reservations.
+- A **seller** can also change pieces, editions and stock, see every reservation, and mark one ready, collected or put back.
+- An **admin** is a seller who also gives out roles.
+
+### Finding a tune
+- The key that a piece is written in never affects its rank.
+- One wrong, missing or extra press never drops the right piece from the results.
+- A closer match is never listed below a worse one.
+- A suggested edition is never too hard for me, for another instrument, or out of stock.
+
+### Stock and reservations
+- Two customers can never both reserve the last copy of an edition. The shop never promises more copies than it has.
+- A copy that's reserved for me can't be sold to someone else, counted away or removed from the catalog.
+- Nobody reserves in my name, and no other customer can see or change my reservations.
+- Only a seller changes the catalog, or marks a copy ready, collected or put back.
+- A reservation that has ended stays ended, so no copy is collected twice.
+- The price that I reserved at doesn't change.
+
+## Other rules that a user would notice
+- An opening has 8 to 40 notes, and a search has up to 60 presses.
+- Presses that go on past the notes that the seller entered don't count as slips.
+- One slip is always allowed. With 10 presses to compare it's two, with 15 three, and so on.
+- Of two pieces with as many slips, the one that more presses could be compared with comes first, and then the one that was entered first. Titles don't break ties, since a title can name a key.
+- Of two editions that suit a customer equally, the cheaper is suggested.
+- A customer may have five open reservations, each for one copy of a different edition.
+- Collecting a copy takes it out of the stock. Canceling or putting it back frees it for others.
+- Removing a piece removes its editions. Past reservations keep the title, edition and price that they were made with.
