@@ -1,0 +1,17 @@
+// Every piece, for someone who knows its name.
+import extra/data_table { DataTable }
+import ../../src/catalog
+import ./layout { Layout }
+
+view CatalogScreen() at "/pieces" in Layout {
+  live listings = await Server.catalog.list()
+  live columns = [
+    data_table.column("title", "Title"),
+    data_table.column("composer", "Composer", filter: true),
+  ]
+  live table = data_table.table(@listings, listing => listing.id, @columns, default_sort: "title")
+
+  <title>"Catalog"</title>
+  <h1>"Catalog"</h1>
+  <DataTable table={@table} label="Pieces" empty="The shop hasn't entered any pieces yet."/>
+}
