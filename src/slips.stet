@@ -1,0 +1,112 @@
+// Compares a customer's presses with a piece's contour. A slip is one press that's wrong, missing
+// or extra. Both begin at the first note, and either may run out first at no cost, since a customer
+// can remember more of a piece than the seller entered, or less.
+import ../share/contour { Step }
+
+// The fewest slips that explain the presses from `i` on, if they were meant for the tune from `j`
+// on.
+pub spec fn fewest(presses: [Step], tune: [Step], i: Int, j: Int) -> Int {
+  claim 0 <= result <= max(presses.size - i, 0)
+  decreases presses.size + tune.size - i - j
+
+  if not (0 <= i < presses.size and 0 <= j < tune.size) { return 0 }
+  if_paired = fewest(presses, tune, i + 1, j + 1) + (if presses[i] == tune[j] { 0 } else { 1 })
+  if_extra = fewest(presses, tune, i + 1, j) + 1
+  if_missing = fewest(presses, tune, i, j + 1) + 1
+  min(if_paired, min(if_extra, if_missing))
+}
+
+pub fn count(presses: [Step], tune: [Step]) -> Int {
+  claim result == fewest(presses, tune, 0, 0)
+
+  // This works back from the last press. `costs[j]` is for the presses so far and the tune from `j`
+  // on.
+  var costs = List.filled(tune.size + 1, 0)
+  for i in reverse 0..presses.size {
+    invariant costs.size == tune.size + 1
+    invariant every k in 0..=tune.size { costs[k] == fewest(presses, tune, i, k) }
+
+    var after_pair = 0
+    for j in reverse 0..tune.size {
+      invariant costs.size == tune.size + 1
+      invariant after_pair == fewest(presses, tune, i + 1, j)
+      invariant every k in 0..=tune.size {
+        costs[k] == fewest(presses, tune, if k >= j { i } else { i + 1 }, k)
+      }
+
+      if_paired = after_pair + (if presses[i] == tune[j] { 0 } else { 1 })
+      after_pair = costs[j]
+      costs[j] = min(if_paired, min(costs[j], costs[j + 1]) + 1)
+    }
+  }
+
+  costs[0]
+}
+
+// What became of a press, or of a step of the tune that had none.
+pub type Mark = right | wrong | missing | extra
+
+// Says where the slips were, in order. If there's a choice, it trusts the earlier presses.
+pub fn explain(presses: [Step], tune: [Step]) -> List<Mark> {
+  var marks = List<Mark>(), i = 0, j = 0
+  while i < presses.size and j < tune.size {
+    mark = first_mark(presses[i..], tune[j..])
+    marks.push(mark)
+    if mark is not :missing { i += 1 }
+    if mark is not :extra { j += 1 }
+  }
+
+  marks
+}
+
+fn first_mark(presses: [Step], tune: [Step]) -> Mark {
+  if presses[0] == tune[0] { return :right }
+  later_slips = count(presses, tune) - 1
+  if count(presses[1..], tune[1..]) == later_slips { return :wrong }
+  if count(presses, tune[1..]) == later_slips { :missing } else { :extra }
+}
+
+// ## One mistake counts as one slip at most
+
+// Whether the presses from `i` on are just the tune from `j` on, for as long as both last.
+pub spec fn agree(presses: [Step], tune: [Step], i: Int, j: Int) -> Bool {
+  0 <= i
+    and 0 <= j
+    and every k in i..presses.size { k - i + j >= tune.size or presses[k] == tune[k - i + j] }
+}
+
+// Whether `presses` is `meant`, but for one press at `at` that's wrong, missing or extra.
+pub spec fn has_one_mistake(presses: [Step], meant: [Step], at: Size) -> Bool {
+  if at > presses.size or at > meant.size or presses[..at] != meant[..at] { return false }
+  is_wrong = at < presses.size and at < meant.size and presses[at + 1..] == meant[at + 1..]
+  is_missing = at < meant.size and presses[at..] == meant[at + 1..]
+  is_extra = at < presses.size and presses[at + 1..] == meant[at..]
+  is_wrong or is_missing or is_extra
+}
+
+pub proof fn one_mistake_is_one_slip(presses: [Step], meant: [Step], at: Size, tune: [Step]) {
+  require agree(meant, tune, 0, 0) and has_one_mistake(presses, meant, at)
+  claim fewest(presses, tune, 0, 0) <= 1
+
+  right_start_is_free(presses, tune, 0, at)
+  if agree(presses, tune, at + 1, at + 1) { no_mistake_is_no_slip(presses, tune, at + 1, at + 1) }
+  if agree(presses, tune, at, at + 1) { no_mistake_is_no_slip(presses, tune, at, at + 1) }
+  if agree(presses, tune, at + 1, at) { no_mistake_is_no_slip(presses, tune, at + 1, at) }
+}
+
+pub proof fn no_mistake_is_no_slip(presses: [Step], tune: [Step], i: Int, j: Int) {
+  require 0 <= i and 0 <= j
+  claim (fewest(presses, tune, i, j) == 0) == agree(presses, tune, i, j)
+  decreases presses.size - i
+
+  if i < presses.size and j < tune.size { no_mistake_is_no_slip(presses, tune, i + 1, j + 1) }
+}
+
+proof fn right_start_is_free(presses: [Step], tune: [Step], from: Size, to: Size) {
+  require from <= to <= presses.size
+  require every k in from..to { k >= tune.size or presses[k] == tune[k] }
+  claim fewest(presses, tune, from, from) <= fewest(presses, tune, to, to)
+  decreases to - from
+
+  if from < to { right_start_is_free(presses, tune, from + 1, to) }
+}
