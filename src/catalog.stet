@@ -1,5 +1,7 @@
 // The shop's pieces, as anyone may see them.
 import fields
+import ../share/notes { Note }
+import ./access
 import ./state { State }
 
 pub data Listing { key id: Text, title: Text, composer: Text }
@@ -11,4 +13,13 @@ export query list(db: State) -> List<Listing> by anyone {
     piece = row.value()
     Listing { id: row.key(), title: piece.title, composer: piece.composer }
   })
+}
+
+pub data Entry { key id: Text, title: Text, composer: Text, opening: List<Note> }
+
+export query one(db: State, id: Text) -> Entry by anyone { entry_for(db, id) }
+
+pub fn entry_for(db: State, id: Str) -> Entry {
+  piece = access.piece(db, id)
+  Entry { id, title: piece.title, composer: piece.composer, opening: piece.opening }
 }

@@ -1,0 +1,45 @@
+// How a seller enters, corrects and removes pieces.
+import calls { Edit, Seen }
+import server/backend { Staff, Tx }
+import ../share/notation
+import ./access
+import ./catalog
+import ./state { Composer, Piece, State, Title }
+
+// `notes` is the opening as it's typed.
+pub data Details { title: Title, composer: Composer, notes: Text }
+
+fn Details.new(piece: Piece) -> Details {
+  Details { title: piece.title, composer: piece.composer, notes: notation.write(piece.opening) }
+}
+
+fn Details.to_piece(self) -> Piece {
+  opening = notation.read_opening(@notes) catch mistake {
+    fail calls.invalid(mistake.message(), field: "notes")
+  }
+
+  Piece { title: @title.trim(), composer: @composer.trim(), opening }
+}
+
+// Gives what the editor begins from, which is none for a new piece.
+export query to_edit(_: Staff, db: State, id: Text?) -> Details? {
+  Details(access.piece(db, try id))
+}
+
+export mutation add(_: Staff, edit db: State, edit tx: Tx, details: Details) -> Text {
+  id = tx.new_id()
+  db.pieces.insert(id, details.to_piece())
+  id
+}
+
+export mutation change(_: Staff, edit db: State, id: Text, details: Edit<Details>) -> Details {
+  piece = details.over(Details(access.piece(db, id))).to_piece()
+  db.pieces.put(id, piece)
+  Details(piece)
+}
+
+export mutation remove(_: Staff, edit db: State, seen: Seen<catalog.Entry>) {
+  id = seen.value.id
+  seen.check_unchanged(catalog.entry_for(db, id))
+  db.pieces.remove(id)
+}
