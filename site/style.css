@@ -7,6 +7,8 @@
   --font-heading: "Iowan Old Style", "Palatino Linotype", Palatino, Georgia, "Liberation Serif", serif;
   --font-size: 15px;
   --background: light-dark(#fbf7f0, #191514);
+  --matched: light-dark(#17694f, #6fd3ae);
+  --slipped: light-dark(#c2570c, #f9a857);
 }
 
 .short-form { max-width: 28rem }

@@ -1,9 +1,54 @@
-import test_tabs { open_tab }
+import test_tabs { css, open_tab, wait }
 import server/scenarios
+import ./account { signed_in }
 import ./main { play }
+import ./pieces { Details, ode }
 
 test "a new shop's catalog says that it's empty" with scenarios, test_tabs {
   play(() => {
     expect open_tab("/pieces").is_visible("The shop hasn't entered any pieces yet.")
+  })
+}
+
+test "a visitor reads a piece's opening on the staff" with scenarios, test_tabs {
+  play(() => {
+    study = Details { ..ode, notes: "E4/1 F5/2 C4 A3. C6/8 F#4/16 F4 Bb4 F4" }
+    _ = signed_in("admin").send(Server.pieces.add(study))
+    tab = open_tab("/pieces")
+    tab.click("Ode to Joy")
+    for i, y in [40, 0, 50, 60, -20, 35, 35, 20, 35] {
+      expect tab.attribute(part_of_note(i, ".body"), "transform") == "translate(0 {y})"
+    }
+
+    expect for_each_note(tab, ".ledger") == [0, 0, 1, 2, 2, 0, 0, 0, 0]
+    expect for_each_note(tab, ".hollow") == [1, 1, 0, 0, 0, 0, 0, 0, 0]
+    expect for_each_note(tab, "circle") == [0, 0, 0, 1, 0, 0, 0, 0, 0]
+    expect for_each_note(tab, ".flag") == [0, 0, 0, 0, 1, 2, 0, 0, 0]
+    expect for_each_note(tab, ".sign-sharp") == [0, 0, 0, 0, 0, 1, 0, 0, 0]
+    expect for_each_note(tab, ".sign-natural") == [0, 0, 0, 0, 0, 0, 1, 0, 0]
+    expect for_each_note(tab, ".sign-flat") == [0, 0, 0, 0, 0, 0, 0, 1, 0]
+  })
+}
+
+// The staff's first child is its clef.
+pub fn part_of_note(index: Int, selector: Str) -> Text {
+  css(".staff > :nth-child({index + 2}) {selector}")
+}
+
+// Counts such parts in each note of the screen's only staff.
+pub fn for_each_note(tab: test_tabs.BrowserTab, selector: Str) -> List<Int> {
+  List.filled_by(tab.count(css(".staff .note")), i => tab.count(part_of_note(i, selector)))
+}
+
+test "listening lights each note in turn, until it's stopped" with scenarios, test_tabs {
+  play(() => {
+    tab = open_tab("/pieces/{signed_in("admin").send(Server.pieces.add(ode))}")
+    tab.click("Listen: Ode to Joy")
+    expect for_each_note(tab, ".sounding").find(1) == 0
+    wait(1200ms)
+    expect for_each_note(tab, ".sounding").find(1) == 2
+    tab.click("Stop: Ode to Joy")
+    wait(1s)
+    expect tab.count(css(".sounding")) == 0
   })
 }

@@ -13,5 +13,12 @@ view CatalogScreen() at "/pieces" in Layout {
 
   <title>"Catalog"</title>
   <h1>"Catalog"</h1>
-  <DataTable table={@table} label="Pieces" empty="The shop hasn't entered any pieces yet."/>
+  <DataTable table={@table} label="Pieces" empty="The shop hasn't entered any pieces yet.">
+    view cell(listing, field) {
+      match field {
+        "title" => <a class="row-link" href="/pieces/{listing.id}">{listing.title}</a>
+        else => "{@table.cell_text(listing, field)}"
+      }
+    }
+  </DataTable>
 }
