@@ -21,9 +21,11 @@ fn Details.to_piece(self) -> Piece {
   Piece { title: @title.trim(), composer: @composer.trim(), opening }
 }
 
-// Gives what the editor begins from, which is none for a new piece.
-export query to_edit(_: Staff, db: State, id: Text?) -> Details? {
-  Details(access.piece(db, try id))
+export query to_edit(_: Staff, db: State, id: Text) -> Details { Details(access.piece(db, id)) }
+
+// The editor offers these, so that each composer is spelled one way.
+export query composers(_: Staff, db: State) -> List<Text> {
+  Map.of(db.pieces.all().values(), piece => (Text(piece.composer), true)).keys().sorted()
 }
 
 export mutation add(_: Staff, edit db: State, edit tx: Tx, details: Details) -> Text {

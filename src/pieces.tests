@@ -1,3 +1,4 @@
+import test_tabs { css, role, wait }
 import server/scenarios { TestClient, anonymous }
 import ./account { joined, signed_in }
 import ./main { play }
@@ -51,5 +52,74 @@ test "a customer can't add, change or remove a piece" with scenarios {
     expect ann.send(Server.pieces.change(id, Edit.of(ode, twinkle))) fails e
       and e.kind is :forbidden
     expect ann.send(Server.pieces.remove(Seen.of(entry(id)))) fails e and e.kind is :forbidden
+  })
+}
+
+// ## Through the page
+
+test "a seller plays an opening on the piano, and saves it" with scenarios, test_tabs {
+  play(() => {
+    tab = signed_in("admin").open_tab("/pieces")
+    tab.click("Add a piece")
+    tab.type("Title", "Study")
+    tab.type("Composer", "Czerny")
+    for button in ["C4", "F#4", "A4", "Remove last note", "1/8", "Dotted", "G5", "Flats", "Bb4"] {
+      tab.click(button)
+    }
+
+    for button in ["Higher", "E6", "Lower", "Lower", "Whole", "B3", "C4", "D4"] {
+      tab.click(button)
+    }
+
+    expect tab.value("Notes as text") == "C4 F#4 G5/8. Bb4/8 E6/8 B3/1 C4/1 D4/1"
+    expect tab.texts(css(".note-count")) == ["8 so far. Enter 8 to 40."]
+    tab.click("Add to the catalog")
+    expect tab.texts(css("h1")) == ["Study"]
+    expect tab.is_visible(role(:img, "Notes: C4 F#4 G5 Bb4 E6 B3 C4 D4"))
+  })
+}
+
+test "mistyped notes are explained, and what was typed stays" with scenarios, test_tabs {
+  play(() => {
+    seller = signed_in("admin")
+    tab = seller.open_tab("/pieces/{seller.send(Server.pieces.add(ode))}")
+    tab.click("Edit piece")
+    tab.type("Notes as text", "C4 H4")
+    tab.click("Save")
+    expect tab.is_visible("“H4” isn't a note. Write notes like C4, F#4, Bb3/8 or G4/2.")
+    expect tab.value("Notes as text") == "C4 H4"
+    tab.type("Notes as text", "C4 B4")
+    tab.click("Save")
+    expect tab.is_visible("Enter at least 8 notes. So far there are 2.")
+    tab.type("Notes as text", "c4 b4 c4 b4 c4 b4 c4 d4")
+    tab.click("Save")
+    expect tab.is_visible(role(:img, "Notes: C4 B4 C4 B4 C4 B4 C4 D4"))
+      and tab.is_visible("Edit piece")
+  })
+}
+
+test "a piece is added once even if the reply is lost, and can be removed"
+    with scenarios, test_tabs {
+  play(() => {
+    tab = signed_in("admin").open_tab("/new-piece")
+    tab.type("Title", ode.title)
+    tab.type("Composer", ode.composer)
+    tab.type("Notes as text", ode.notes)
+    tab.set_network(:lost_reply(1))
+    tab.click("Add to the catalog")
+    wait(45s)
+    expect anonymous().send(Server.catalog.list()).size == 1
+    tab.click("Remove piece")
+    tab.click("Remove")
+    expect tab.address() == "/pieces" and anonymous().send(Server.catalog.list()).is_empty()
+  })
+}
+
+test "a customer isn't offered the editor" with scenarios, test_tabs {
+  play(() => {
+    tab = joined("ann").open_tab("/pieces/{signed_in("admin").send(Server.pieces.add(ode))}")
+    expect not tab.is_visible("Edit piece") and not tab.is_visible("Remove piece")
+    tab.visit("/new-piece")
+    expect not tab.is_visible("Add to the catalog")
   })
 }

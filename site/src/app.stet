@@ -6,6 +6,7 @@ import ./layout { Layout }
 import ./account_screen
 import ./catalog_screen
 import ./people_screen
+import ./piece_editor
 import ./piece_screen
 import ./reset_screens
 import ./sign_in { SignInForm }

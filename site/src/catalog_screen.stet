@@ -1,9 +1,12 @@
 // Every piece, for someone who knows its name.
+import icons { Icon }
 import extra/data_table { DataTable }
+import ../../src/account
 import ../../src/catalog
 import ./layout { Layout }
 
 view CatalogScreen() at "/pieces" in Layout {
+  live me = await Server.account.me()
   live listings = await Server.catalog.list()
   live columns = [
     data_table.column("title", "Title"),
@@ -12,7 +15,12 @@ view CatalogScreen() at "/pieces" in Layout {
   live table = data_table.table(@listings, listing => listing.id, @columns, default_sort: "title")
 
   <title>"Catalog"</title>
-  <h1>"Catalog"</h1>
+  <header>
+    <h1>"Catalog"</h1>
+    if @me?.is_seller == true {
+      <a class="button primary" href="/new-piece"><Icon name={icons.plus}/>"Add a piece"</a>
+    }
+  </header>
   <DataTable table={@table} label="Pieces" empty="The shop hasn't entered any pieces yet.">
     view cell(listing, field) {
       match field {

@@ -1,16 +1,44 @@
 // One piece, with its opening to read and hear.
-import ../../src/catalog
+import calls
+import router
+import widgets/dialog
+import ../../src/account
+import ../../src/catalog { Entry }
+import ../../src/pieces
 import ./layout { Layout }
 import ./sound { ListenButton }
 import ./staff { Staff }
 
 view PieceScreen(id: Text) at "/pieces/{id}" in Layout {
   live entry = await Server.catalog.one(id)
+  live me = await Server.account.me()
+  live is_seller = @me?.is_seller == true
 
   <title>{@entry.title}</title>
   <header>
     <hgroup><h1>{@entry.title}</h1><p>{@entry.composer}</p></hgroup>
     <ListenButton tune_id={id} title={@entry.title} tune={@entry.opening}/>
+    if @is_seller { <SellerButtons entry={@entry}/> }
   </header>
   <div class="card"><Staff tune={@entry.opening} sounding={sound.sounding_note(id)}/></div>
+}
+
+view SellerButtons(entry: Entry) {
+  live decision = calls.deciding_on(entry)
+
+  fn remove() {
+    detail = "Its editions go with it, and customers will no longer find it."
+    if await dialog.confirm(
+      "Remove {entry.title}?",
+      detail,
+      accept: "Remove",
+      is_destructive: true,
+    ) {
+      await Server.pieces.remove(@decision.seen)
+      router.push("/pieces")
+    }
+  }
+
+  <a class="button" href="/pieces/{entry.id}/edit">"Edit piece"</a>
+  <button class="ghost" on.click={await remove()}>"Remove piece"</button>
 }
