@@ -5,6 +5,7 @@ import ../share/notation
 import ./access
 import ./catalog
 import ./state { Composer, Piece, State, Title }
+import ./stock
 
 // `notes` is the opening as it's typed.
 pub data Details { title: Title, composer: Composer, notes: Text }
@@ -43,5 +44,9 @@ export mutation change(_: Staff, edit db: State, id: Text, details: Edit<Details
 export mutation remove(_: Staff, edit db: State, seen: Seen<catalog.Entry>) {
   id = seen.value.id
   seen.check_unchanged(catalog.entry_for(db, id))
+  for (edition_id, _) in access.editions_of(db, id) {
+    stock.remove_unless_reserved(edit db, edition_id)
+  }
+
   db.pieces.remove(id)
 }

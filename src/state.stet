@@ -3,6 +3,7 @@
 import server/members
 import server/saved_state
 import server/store
+import ../share/editions { Description }
 import ../share/notes { Opening }
 import ./roles { Role }
 
@@ -18,10 +19,25 @@ pub type Composer = Text
 
 pub data Piece { title: Title, composer: Composer, opening: Opening }
 
+pub type Copies = Int where 0 <= it <= 9_999, "Enter a number from 0 to 9,999."
+
+// `copies` counts all that are in the shop, including those that are reserved.
+pub data Edition { piece_id: Text, description: Description, copies: Copies, reserved: Copies = 0 }
+  where reserved <= copies
+
+pub fn Edition.available(self) -> Int { @copies - @reserved }
+
+pub data EditionIndexes { piece: store.Index<Text> }
+
+pub EditionIndexes is store.Indexes<Text, Edition> {
+  fn add_keys(edit self, _id: Text, edition: Edition) { @piece.add(edition.piece_id) }
+}
+
 pub type State {
   // By user id. Show these to others, and not email addresses.
   pub names: store.Table<Text, UserName> = store.Table(),
   pub pieces: store.Table<Text, Piece> = store.Table(),  // by id, and so oldest first
+  pub editions: store.Table<Text, Edition, store.InMemory, EditionIndexes> = store.Table(),
 }
 
 pub State is store.Tables
@@ -47,15 +63,32 @@ pub State is saved_state.Stored {
   // This runs after every change, whichever mutation, job or sign-up made it. If a rule is broken,
   // nothing is saved. Each `proved require` has `stet prove` show that no mutation breaks its rule.
   fn rules(before: State, after: State, edit tx: saved_state.Tx) {
-    State { names, pieces } = after
+    State { names, pieces, editions } = after
     is_seller = tx.role >= Role.seller.rank()
 
     only_own_name = names.all_changes(before.names, (member_id, _, _) => member_id == tx.user_id)
     tx.guard_rule("only a seller can set someone else's name", only_own_name or is_seller)
 
     is_catalog_unchanged = pieces.all_changes(before.pieces, (_, _, _) => false)
+      and editions.all_changes(before.editions, (_, _, _) => false)
     kept_catalog =
       tx.keeps_rule("only a seller changes the catalog", is_seller or is_catalog_unchanged)
     proved require kept_catalog
+  }
+
+  // These run after every change too, and on all the rows when a new release starts.
+  fn invariants(before: State, after: State, edit checks: saved_state.Checks) {
+    State { pieces, editions, .. } = after
+
+    has_piece = editions.all_new_values(
+      before.editions,
+      edition => edition.piece_id,
+      id => pieces.has(id),
+    )
+      and pieces.all_changes(
+        before.pieces,
+        (id, _, _) => pieces.has(id) or editions.count_by(it => it.piece, id) == 0,
+      )
+    checks.guard_rule("every edition is of a piece in the catalog", has_piece)
   }
 }

@@ -10,9 +10,19 @@ fn drone() -> Piece {
   }
 }
 
+fn urtext(copies: Copies, reserved: Copies = 0) -> Edition {
+  Edition {
+    piece_id: "drone",
+    description: Description { name: "Urtext", price: 9.00 },
+    copies,
+    reserved,
+  }
+}
+
 fn small_shop() -> State {
   var shop = State {}
   shop.pieces.insert("drone", drone())
+  shop.editions.insert("urtext", urtext(2))
   shop
 }
 
@@ -37,4 +47,14 @@ test "only a seller changes the catalog" {
   rule = "only a seller changes the catalog"
   expect broken_rule("sue", shop => shop.pieces.put("new", drone())) is none
   expect broken_rule(each("ann", ""), shop => shop.pieces.put("new", drone())) == rule
+  expect broken_rule("ann", shop => shop.editions.put(each("urtext", "new"), urtext(3))) == rule
+}
+
+test "every edition is of a piece in the catalog" {
+  rule = "every edition is of a piece in the catalog"
+  expect broken_rule("sue", shop => shop.pieces.remove("drone")) == rule
+  expect broken_rule("sue", shop => shop.editions.put("new", Edition {
+    ..urtext(1),
+    piece_id: "gone",
+  })) == rule
 }

@@ -1,0 +1,86 @@
+import server/scenarios { TestClient }
+import ./account { joined, signed_in }
+import ./main { play }
+import ./pieces { entry, ode, twinkle }
+
+pub const first_steps = Description {
+  name: "First Steps",
+  instrument: :piano,
+  level: :beginner,
+  price: 4.50,
+}
+
+// A shop that has Ode to Joy in one edition.
+pub data Shop { seller: TestClient, piece_id: Text, edition_id: Text }
+
+pub fn shop_with(copies: Copies) -> Shop {
+  seller = signed_in("admin")
+  piece_id = seller.send(Server.pieces.add(ode))
+  edition_id = seller.send(Server.stock.add(piece_id, Details { description: first_steps, copies }))
+  Shop { seller, piece_id, edition_id }
+}
+
+pub fn Shop.add_edition(self, description: Description, copies: Copies) -> Text {
+  @seller.send(Server.stock.add(@piece_id, Details { description, copies }))
+}
+
+pub fn Shop.stocked(self) -> Stocked { copy @seller.send(Server.stock.of_piece(@piece_id))[0] }
+
+pub fn Shop.change_to(self, description: Description, copies: Copies) {
+  changed = Edit.of(@stocked().details, Details { description, copies })
+  _ = @seller.send(Server.stock.change(@edition_id, changed))
+}
+
+test "copies are sold one at a time until there are none" with scenarios {
+  play(() => {
+    shop = shop_with(2)
+    selling = Server.stock.sell_one(shop.edition_id)
+    for left in [1, 0] {
+      shop.seller.send(selling)
+      expect entry(shop.piece_id).offers[0].available == left
+    }
+
+    expect shop.seller.send(selling) fails e and e.message == "There are no copies left to sell."
+  })
+}
+
+test "a form that was opened before a sale doesn't bring the copy back" with scenarios {
+  play(() => {
+    shop = shop_with(2)
+    opened = shop.stocked().details
+    shop.seller.send(Server.stock.sell_one(shop.edition_id))
+    repriced = Edit.of(opened, Details {
+      description: Description { ..first_steps, price: 5.00 },
+      copies: 2,
+    })
+
+    expect shop.seller.send(Server.stock.change(shop.edition_id, repriced)) fails e
+      and e.code == "changed_elsewhere"
+    expect shop.stocked().details.copies == 1
+  })
+}
+
+test "removing a piece removes its editions, and no others" with scenarios {
+  play(() => {
+    (shop, details) = (shop_with(2), Details { description: first_steps })
+    other_id = shop.seller.send(Server.pieces.add(twinkle))
+    _ = shop.seller.send(Server.stock.add(other_id, details))
+    shop.seller.send(Server.pieces.remove(Seen.of(entry(shop.piece_id))))
+    expect shop.seller.send(Server.stock.sell_one(shop.edition_id)) fails e and e.kind is :not_found
+    expect shop.seller.send(Server.stock.add(shop.piece_id, details)) fails e
+      and e.kind is :not_found
+    expect entry(other_id).offers.size == 1
+  })
+}
+
+test "a customer can't touch the stock" with scenarios {
+  play(() => {
+    (shop, ann) = (shop_with(2), joined("ann"))
+    Stocked { id, details, .. } = shop.stocked()
+    expect ann.send(Server.stock.add(shop.piece_id, details)) fails e and e.kind is :forbidden
+    expect ann.send(Server.stock.change(id, Edit.of(details, details))) fails e
+      and e.kind is :forbidden
+    expect ann.send(Server.stock.sell_one(id)) fails e and e.kind is :forbidden
+    expect ann.send(Server.stock.remove(Seen.of(shop.stocked()))) fails e and e.kind is :forbidden
+  })
+}
