@@ -11,6 +11,7 @@
   --slipped: light-dark(#c2570c, #f9a857);
 }
 
+.field-pair { display: grid; grid-template-columns: 1fr 1fr; gap: 1rem; align-items: start }
 .short-form { max-width: 28rem }
 
 .sign-in { width: 100%; max-width: 24rem; margin-inline: auto }

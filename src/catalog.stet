@@ -1,18 +1,28 @@
 // The shop's pieces, as anyone may see them.
 import fields
-import ../share/editions { Offer }
+import ../share/editions { Instrument, Offer }
 import ../share/notes { Note }
 import ./access
 import ./state { State }
 
-pub data Listing { key id: Text, title: Text, composer: Text }
+// `instruments` names those that it has an edition for, and `available` counts the free copies of
+// them all.
+pub data Listing { key id: Text, title: Text, composer: Text, instruments: Text, available: Int }
 
 pub Listing is fields.Fields
 
 export query list(db: State) -> List<Listing> by anyone {
   db.pieces.all().map(row => {
-    piece = row.value()
-    Listing { id: row.key(), title: piece.title, composer: piece.composer }
+    (piece, offers) = (row.value(), offers_for(db, row.key()))
+    instruments =
+      Instrument.all.filter(it => offers.any(offer => offer.description.instrument == it))
+    Listing {
+      id: row.key(),
+      title: piece.title,
+      composer: piece.composer,
+      instruments: instruments.map(it => it.label).join(", "),
+      available: offers.sum(offer => offer.available),
+    }
   })
 }
 

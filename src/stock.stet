@@ -1,5 +1,6 @@
 // How a seller keeps the editions of a piece, and their counts.
 import calls { Edit, Seen }
+import fields
 import server/backend { Staff, Tx }
 import ../share/editions { Description }
 import ./access
@@ -7,6 +8,8 @@ import ./state { Copies, Edition, State }
 
 pub data Details { description: Description, copies: Copies = 1 }
 pub data Stocked { key id: Text, details: Details, reserved: Int }
+
+pub Stocked is fields.Fields
 
 fn Stocked.new(id: Str, edition: Edition) -> Stocked {
   details = Details { description: edition.description, copies: edition.copies }

@@ -1,3 +1,4 @@
+import test_tabs { css, open_tab }
 import server/scenarios { TestClient }
 import ./account { joined, signed_in }
 import ./main { play }
@@ -82,5 +83,44 @@ test "a customer can't touch the stock" with scenarios {
       and e.kind is :forbidden
     expect ann.send(Server.stock.sell_one(id)) fails e and e.kind is :forbidden
     expect ann.send(Server.stock.remove(Seen.of(shop.stocked()))) fails e and e.kind is :forbidden
+  })
+}
+
+// ## Through the page
+
+test "a seller adds an edition, restocks it, sells one and removes it" with scenarios, test_tabs {
+  play(() => {
+    seller = signed_in("admin")
+    tab = seller.open_tab("/pieces/{seller.send(Server.pieces.add(ode))}")
+    tab.click("Add an edition")
+    tab.type("Publisher or series", "Urtext")
+    tab.type("For", "violin")
+    tab.type("Difficulty", "advanced")
+    tab.type("Price in USD", "-1")
+    tab.click("Save")
+    expect tab.is_visible("A price can't be negative.")
+    tab.type("Price in USD", "12.5")
+    tab.click("Save")
+    expect tab.texts(css("td"))[..6] == ["Urtext", "Violin", "Advanced", "$12.50", "1", "0"]
+    expect tab.count(css(".level .filled")) == 4
+
+    for button in ["Change Urtext", "Edit or restock"] { tab.click(button) }
+    tab.type("Copies in the shop", "6")
+    for button in ["Save", "Change Urtext", "Sell one over the counter"] { tab.click(button) }
+    expect tab.texts(css("td"))[4] == "5"
+    for button in ["Change Urtext", "Remove edition", "Remove"] { tab.click(button) }
+    expect tab.is_visible("Add the editions that you stock, so that customers can reserve them.")
+  })
+}
+
+test "the catalog lists each piece's instruments, and adds up its copies"
+    with scenarios, test_tabs {
+  play(() => {
+    shop = shop_with(2)
+    _ = shop.add_edition(Description { ..first_steps, instrument: :flute }, 3)
+    _ = shop.add_edition(Description { ..first_steps, level: :easy }, 4)
+    _ = shop.seller.send(Server.pieces.add(twinkle))
+    expect open_tab("/pieces").texts(css("td")).join("|")
+      == "Ode to Joy|Beethoven|Piano, Flute|9|Twinkle|Traditional||0"
   })
 }

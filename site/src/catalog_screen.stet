@@ -9,8 +9,10 @@ view CatalogScreen() at "/pieces" in Layout {
   live me = await Server.account.me()
   live listings = await Server.catalog.list()
   live columns = [
-    data_table.column("title", "Title"),
+    data_table.column("title", "Title", cell_class: "wrap"),
     data_table.column("composer", "Composer", filter: true),
+    data_table.column("instruments", "Editions for", sortable: false, cell_class: "wrap"),
+    data_table.column("available", "Copies available"),
   ]
   live table = data_table.table(@listings, listing => listing.id, @columns, default_sort: "title")
 

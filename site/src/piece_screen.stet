@@ -8,6 +8,7 @@ import ../../src/pieces
 import ./layout { Layout }
 import ./sound { ListenButton }
 import ./staff { Staff }
+import ./stock_table { StockTable }
 
 view PieceScreen(id: Text) at "/pieces/{id}" in Layout {
   live entry = await Server.catalog.one(id)
@@ -21,6 +22,7 @@ view PieceScreen(id: Text) at "/pieces/{id}" in Layout {
     if @is_seller { <SellerButtons entry={@entry}/> }
   </header>
   <div class="card"><Staff tune={@entry.opening} sounding={sound.sounding_note(id)}/></div>
+  if @is_seller { <StockTable piece_id={id}/> }
 }
 
 view SellerButtons(entry: Entry) {
