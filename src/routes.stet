@@ -7,6 +7,7 @@ import ./catalog
 import ./people
 import ./pieces
 import ./reset
+import ./sample
 import ./state { database }
 import ./stock
 
@@ -24,6 +25,7 @@ pub fn add(edit router: backend.Router) {
   people.add_routes(edit router)
   pieces.add_routes(edit router)
   reset.add_routes(edit router)
+  sample.add_routes(edit router)
   stock.add_routes(edit router)
   backend.add_sign_out(edit router, database)
   router.background(() => account_mail.send_codes(database))

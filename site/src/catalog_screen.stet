@@ -3,6 +3,7 @@ import icons { Icon }
 import extra/data_table { DataTable }
 import ../../src/account
 import ../../src/catalog
+import ../../src/sample
 import ./layout { Layout }
 
 view CatalogScreen() at "/pieces" in Layout {
@@ -20,6 +21,9 @@ view CatalogScreen() at "/pieces" in Layout {
   <header>
     <h1>"Catalog"</h1>
     if @me?.is_seller == true {
+      if @listings.is_empty() {
+        <button on.click={await Server.sample.load()}>"Load sample pieces"</button>
+      }
       <a class="button primary" href="/new-piece"><Icon name={icons.plus}/>"Add a piece"</a>
     }
   </header>
