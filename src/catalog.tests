@@ -1,8 +1,10 @@
 import test_tabs { css, open_tab, wait }
 import server/scenarios
+import ../share/editions { Description }
 import ./account { signed_in }
 import ./main { play }
 import ./pieces { Details, ode }
+import ./stock { shop_with }
 
 test "a new shop's catalog says that it's empty" with scenarios, test_tabs {
   play(() => {
@@ -50,5 +52,34 @@ test "listening lights each note in turn, until it's stopped" with scenarios, te
     tab.click("Stop: Ode to Joy")
     wait(1s)
     expect tab.count(css(".sounding")) == 0
+  })
+}
+
+test "a player is shown the editions at their level, and the best one in stock is suggested"
+    with scenarios, test_tabs {
+  play(() => {
+    shop = shop_with(3)
+    _ = shop.add_edition(Description { name: "Dear", level: :easy, price: 9.00 }, 2)
+    _ = shop.add_edition(Description { name: "Cheap", level: :easy, price: 6.25 }, 1)
+    _ = shop.add_edition(Description { name: "Sold Out", level: :intermediate, price: 7.00 }, 0)
+    _ = shop.add_edition(Description { name: "Hard", level: :advanced, price: 1.00 }, 4)
+    _ = shop.add_edition(
+      Description { name: "Bowed", instrument: :violin, level: :intermediate, price: 2.00 },
+      4,
+    )
+
+    tab = open_tab("/pieces/{shop.piece_id}")
+    expect tab.count(css(".playable li")) == 6 and not tab.is_visible("Suggested for you")
+    tab.type("I play", "piano")
+    tab.type("My level", "intermediate")
+    tab.reload()
+    expect tab.texts(css(".suggested .name")) == ["Cheap"] and tab.is_visible("Suggested for you")
+    expect tab.texts(css(".playable .name")) == ["Cheap", "First Steps", "Dear", "Sold Out"]
+    expect tab.texts(css(".playable .price")) == ["$6.25", "$4.50", "$9.00", "$7.00"]
+    expect tab.texts(css(".playable .stock"))
+      == ["Last copy", "3 available", "2 available", "None available"]
+    expect tab.texts(css(".others .name")) == ["Hard", "Bowed"]
+    tab.type("I play", "oboe")
+    expect tab.is_visible("We have no edition of this for your instrument and level.")
   })
 }

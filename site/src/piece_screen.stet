@@ -1,4 +1,4 @@
-// One piece, with its opening to read and hear.
+// One piece, with its opening to read and hear, and its editions.
 import calls
 import router
 import widgets/dialog
@@ -6,6 +6,8 @@ import ../../src/account
 import ../../src/catalog { Entry }
 import ../../src/pieces
 import ./layout { Layout }
+import ./offers { OtherOffers, PlayableOffers }
+import ./player { PlayerPicker }
 import ./sound { ListenButton }
 import ./staff { Staff }
 import ./stock_table { StockTable }
@@ -22,7 +24,15 @@ view PieceScreen(id: Text) at "/pieces/{id}" in Layout {
     if @is_seller { <SellerButtons entry={@entry}/> }
   </header>
   <div class="card"><Staff tune={@entry.opening} sounding={sound.sounding_note(id)}/></div>
-  if @is_seller { <StockTable piece_id={id}/> }
+  if @is_seller {
+    <StockTable piece_id={id}/>
+  } else {
+    <section>
+      <header><h2>"Editions for you"</h2><PlayerPicker/></header>
+      <PlayableOffers offers={@entry.offers}/>
+    </section>
+    <OtherOffers offers={@entry.offers}/>
+  }
 }
 
 view SellerButtons(entry: Entry) {
