@@ -1,6 +1,8 @@
 import calls { Edit }
+import test_tabs { css, open_tab, wait }
 import server/scenarios { anonymous }
 import ./account { signed_in }
+import ./catalog { for_each_note }
 import ./main { play }
 import ./pieces { Details, ode, twinkle }
 import ./sample
@@ -70,5 +72,70 @@ test "rewriting a piece in another key doesn't move it, even if its title names 
     expect titles_found("SUSU") == ["Air in C", "Air in D"]
     _ = seller.send(Server.pieces.change(id, Edit.of(in_c, in_e)))
     expect titles_found("SUSU") == ["Air in E", "Air in D"]
+  })
+}
+
+// ## Through the page
+
+test "a visitor narrows the list with the buttons and the keys" with scenarios, test_tabs {
+  play(() => {
+    signed_in("admin").send(Server.sample.load())
+    tab = open_tab("/")
+    expect tab.is_visible("18 pieces to choose from")
+    tab.click("Page 3")
+    expect tab.texts(css("h3"))[0] == "The Entertainer"
+    for button in ["Same", "Up", "Down", "Undo", "Up"] { tab.click(button) }
+    for key in ["right", "up", "backspace", "down", "down"] { tab.press(key) }
+    wait(1s)
+    expect tab.address() == "/?tune=SUUSDD" and tab.is_visible("Where does note 8 go?")
+    expect tab.texts(css("h3")) == ["Ode to Joy", "Twinkle, Twinkle, Little Star"]
+    expect tab.texts(css(".rank")) == ["1", "2"] and tab.is_visible("2 pieces could be yours")
+    expect tab.texts(css(".verdict")) == ["Exact match", "1 slip"]
+    for i, y in [78, 78, 60, 42, 42, 60, 78] {
+      expect tab.attribute(css(".shape circle:nth-of-type({i + 1})"), "cy") == "{y}"
+    }
+
+    tab.type("I play", "violin")
+    tab.type("My level", "easy")
+    expect tab.texts(css(".suggested .name")) == ["Open Strings"]
+    tab.click("Start over")
+    expect tab.is_visible("18 pieces to choose from")
+  })
+}
+
+test "a result says where the slip was, and colors that note" with scenarios, test_tabs {
+  play(() => {
+    _ = signed_in("admin").send(Server.pieces.add(twinkle))
+    tab = open_tab("/?tune=SUSDSDDS")
+    expect tab.is_visible("Note 5 doesn't go the way you pressed.")
+    expect for_each_note(tab, ".ink-slipped").find(1) == 4
+    expect tab.count(css(".ink-matched")) == 8 and tab.count(css(".ink-unreached")) == 5
+    tab.visit("/?tune=SUUSDDS")
+    expect tab.is_visible("You may have left out note 4.")
+    tab.visit("/?tune=SUDSUSDD")
+    expect tab.is_visible("You may have pressed once too often before note 4.")
+    tab.visit("/?tune=DDDDDD")
+    expect tab.has_text(css(".empty"), "Nothing on our shelves begins like that.")
+  })
+}
+
+test "no press is lost to a quick finger or a slow connection" with scenarios, test_tabs {
+  play(() => {
+    _ = signed_in("admin").send(Server.pieces.add(ode))
+    tab = open_tab("/")
+    tab.set_network(:late_reply(3s), only: "/_calls/finder/search")
+    tab.click("Same")
+    tab.double_click("Up")
+    expect tab.is_visible("Where does note 5 go?")
+    wait(10s)
+    expect tab.address() == "/?tune=SUU" and tab.count(css(".ink-matched")) == 4
+  })
+}
+
+test "the buttons stop at sixty presses" with scenarios, test_tabs {
+  play(() => {
+    tab = open_tab("/?tune={"U".repeat(59)}")
+    tab.click("Up")
+    expect tab.is_disabled("Up") and tab.is_visible("That's plenty to go on.")
   })
 }

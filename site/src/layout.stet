@@ -23,6 +23,7 @@ pub view Layout(children: view()) {
     <header>
       <a class="brand" href="/"><Icon name={icons.music}/>"Name That Piece"</a>
       <nav>
+        <a href="/" aria-current={current("")}><Icon name={icons.audio_waveform}/>"Find a tune"</a>
         <a href="/pieces" aria-current={current("pieces")}><Icon name={icons.library}/>"Catalog"</a>
       </nav>
       <div class="row">

@@ -1,0 +1,80 @@
+// The first screen, where a customer presses out a tune. The presses are kept in the address, so a
+// search lasts through signing in, and can be sent to a friend.
+import extra/data_table/pagination { Pagination }
+import widgets/shortcuts
+import ../../share/contour { max_presses }
+import ../../src/finder { Results }
+import ./layout { Layout }
+import ./match_card { MatchCard }
+import ./player { PlayerPicker }
+import ./press_pad { PadAction, PressPad }
+
+view FinderScreen(edit tune: Text = "", edit page: Int = 1) at "/" in Layout {
+  live results = await Server.finder.search(@tune, @page)
+  live presses = contour.read(@tune)
+  var listener = shortcuts.Listener()
+
+  fn act(chosen: PadAction) {
+    var steps = copy @presses
+    match chosen {
+      :press(step) => if steps.size < max_presses { steps.push(step) }
+      :undo => _ = steps.pop()
+      :start_over => steps.clear()
+    }
+
+    @tune = contour.write(steps)
+    @page = 1
+  }
+
+  <title>"Name That Piece"</title>
+  <div
+    class="finder"
+    on.keydown={if @listener.press(event, press_pad.commands) is some(chosen) { act(chosen) }}
+  >
+    <div class="stack asking">
+      <hgroup>
+        <h1>"How does it go?"</h1>
+        <p>
+          "Hum it from the start, and press a button for each note. Any key will do, and a slip won't lose it."
+        </p>
+      </hgroup>
+      <div class="card stack pad"><PressPad presses={@presses} on.act={act(value)}/></div>
+
+      // The selects need the arrow keys for themselves.
+      <div on.keydown={event.stop_propagation()}><PlayerPicker/></div>
+    </div>
+    <div class="stack">
+      <Matches results={@results} has_pressed={not @presses.is_empty()}/>
+      if @results.page_count > 1 {
+        <Pagination
+          page={@results.page}
+          page_count={@results.page_count}
+          on.change={
+            @page = value
+            Window.focus("results-heading")
+          }
+        />
+      }
+    </div>
+  </div>
+}
+
+view Matches(results: Results, has_pressed: Bool) {
+  <h2 id="results-heading" tabindex="-1" aria-live="polite">
+    if has_pressed {
+      "{results.total.with_noun("piece", "pieces")} could be yours"
+    } else {
+      "{results.total.with_noun("piece", "pieces")} to choose from"
+    }
+  </h2>
+  for found in results.found key found.entry.id { <MatchCard found={found}/> }
+  if results.total == 0 {
+    <p class="empty">
+      if has_pressed {
+        "Nothing on our shelves begins like that. Undo the presses that you're least sure of, or come in and hum it to us."
+      } else {
+        "The shop hasn't entered any pieces yet."
+      }
+    </p>
+  }
+}

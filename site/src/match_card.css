@@ -1,0 +1,13 @@
+.match { gap: 0.6rem }
+hgroup { flex: 1 1 11rem; min-width: 0; overflow-wrap: anywhere }
+h3 { font-family: var(--font-heading); font-size: 1.35rem }
+h3 a { color: inherit; text-decoration: none }
+h3 a:hover { text-decoration: underline }
+.slips { color: var(--slipped) }
+.more { width: fit-content }
+
+.rank {
+  min-width: 1.5rem;
+  color: var(--primary-text);
+  font: italic 2rem / 1 var(--font-heading);
+}
