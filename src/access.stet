@@ -1,22 +1,52 @@
-// Who may see and do what. Anyone may read the catalog, and the exports that change it take
-// `Staff`.
-import calls
-import server/backend { User }
-import ./roles { Role }
-import ./state { Edition, Piece, State }
+// Who may see what. The table of reservations is private to State, so queries and mutations can
+// only reach it through these functions.
+part of state
 
 pub fn is_seller(user: User) -> Bool { user.role >= Role.seller.rank() }
 
-pub fn piece(db: State, id: Str) -> Piece {
-  db.pieces.get(id) else fail calls.not_found("That piece isn't in the catalog.")
+// ## The catalog
+// Anyone may read it, and the exports that change it take `Staff`.
+
+pub fn State.piece(self, id: Str) -> Piece {
+  @pieces.get(id) else fail calls.not_found("That piece isn't in the catalog.")
 }
 
-pub fn edition(db: State, id: Str) -> Edition {
-  db.editions.get(id) else fail calls.not_found("The shop no longer stocks that edition.")
+pub fn State.edition(self, id: Str) -> Edition {
+  @editions.get(id) else fail calls.not_found("The shop no longer stocks that edition.")
 }
 
 // Gives each with its id, by instrument and then from easiest to hardest.
-pub fn editions_of(db: State, piece_id: Str) -> List<(Text, Edition)> {
-  rows = db.editions.all_with_key(it => it.piece, piece_id).to_list()
+pub fn State.editions_of(self, piece_id: Str) -> List<(Text, Edition)> {
+  rows = @editions.all_with_key(it => it.piece, piece_id).to_list()
   rows.sorted_by(((_, it)) => (Int(it.description.instrument), it.description.level.difficulty))
+}
+
+// ## Reservations
+
+pub fn State.reservation(self, user: User, id: Str) -> Reservation {
+  claim if succeeds {
+    result.customer_id == user.id or user.role >= Role.seller.rank()
+  }
+
+  if @reservations.get(id) is some(found) and (found.customer_id == user.id or is_seller(user)) {
+    return found
+  }
+
+  fail calls.not_found("There's no such reservation.")
+}
+
+// Gives each with its id, oldest first.
+pub fn State.own_reservations(self, user: User) -> List<(Text, Reservation)> {
+  claim every row in result { row.1.customer_id == user.id }
+
+  @reservations.all_with_key(it => it.customer, user.id).to_list()
+}
+
+// `State.rules` says who may make each change.
+pub fn State.add_reservation(edit self, id: Str, take row: Reservation) {
+  @reservations.insert(id, row)
+}
+
+pub fn State.put_reservation(edit self, id: Str, take row: Reservation) {
+  @reservations.put(id, row)
 }

@@ -4,6 +4,7 @@ import server/two_worlds
 import ./account { joined, signed_in }
 import ./main { play }
 import ./people { invited }
+import ./reservations { reserving }
 import ./stock { shop_with }
 
 // This fails if a user can see or change what's another's, or use what's only for staff. It finds
@@ -15,6 +16,7 @@ test "each route keeps users apart" with scenarios {
     :shared("/_calls/reset/*"),
     :shared("/_calls/catalog/*"),
     :shared("/_calls/finder/*"),
+    :shared_input("POST /_calls/reservations/reserve", "edition_id"),  // The catalog is everyone's.
   ])
 }
 
@@ -47,7 +49,7 @@ fn set_up_users(name: Str) -> Customer {
   expect signed_out.post("/_calls/sign_out", "").status() == 204
   ((clerk, _), (leaver, leaver_id)) =
     (invited("clerk-{name}", :seller), invited("left-{name}", :seller))
-  _ = shop_with(2)
+  _ = user.send(reserving(shop_with(2).edition_id))
   Customer {
     people: [user],
     staff: [copy admin, copy clerk],  // They may see every user's data.

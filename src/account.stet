@@ -2,7 +2,6 @@
 import calls
 import server/backend { Password, Session, User }
 import ../share/joining { anyone_may_join }
-import ./access
 import ./account_mail
 import ./roles { Role }
 import ./state { database, State }
@@ -15,7 +14,7 @@ pub data Me { name: Text, is_seller: Bool }
 
 // Gives none to a visitor.
 export query me(user: User?, db: State) -> Me? by anyone {
-  user.map(it => Me { name: name_of(db, it.id), is_seller: access.is_seller(it) })
+  user.map(it => Me { name: name_of(db, it.id), is_seller: state.is_seller(it) })
 }
 
 export query my_name(user: User, db: State) -> Text { name_of(db, user.id) }

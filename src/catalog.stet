@@ -2,7 +2,6 @@
 import fields
 import ../share/editions { Instrument, Offer }
 import ../share/notes { Note }
-import ./access
 import ./state { State }
 
 // `instruments` names those that it has an edition for, and `available` counts the free copies of
@@ -37,7 +36,7 @@ pub data Entry {
 export query one(db: State, id: Text) -> Entry by anyone { entry_for(db, id) }
 
 pub fn entry_for(db: State, id: Str) -> Entry {
-  piece = access.piece(db, id)
+  piece = db.piece(id)
   Entry {
     id,
     title: piece.title,
@@ -48,7 +47,7 @@ pub fn entry_for(db: State, id: Str) -> Entry {
 }
 
 fn offers_for(db: State, piece_id: Str) -> List<Offer> {
-  access.editions_of(db, piece_id).map(((id, edition)) => {
+  db.editions_of(piece_id).map(((id, edition)) => {
     Offer { id, description: edition.description, available: edition.available() }
   })
 }

@@ -2,7 +2,6 @@
 import calls { Edit, Seen }
 import server/backend { Staff, Tx }
 import ../share/notation
-import ./access
 import ./catalog
 import ./state { Composer, Piece, State, Title }
 import ./stock
@@ -22,7 +21,7 @@ fn Details.to_piece(self) -> Piece {
   Piece { title: @title.trim(), composer: @composer.trim(), opening }
 }
 
-export query to_edit(_: Staff, db: State, id: Text) -> Details { Details(access.piece(db, id)) }
+export query to_edit(_: Staff, db: State, id: Text) -> Details { Details(db.piece(id)) }
 
 // The editor offers these, so that each composer is spelled one way.
 export query composers(_: Staff, db: State) -> List<Text> {
@@ -36,7 +35,7 @@ export mutation add(_: Staff, edit db: State, edit tx: Tx, details: Details) -> 
 }
 
 export mutation change(_: Staff, edit db: State, id: Text, details: Edit<Details>) -> Details {
-  piece = details.over(Details(access.piece(db, id))).to_piece()
+  piece = details.over(Details(db.piece(id))).to_piece()
   db.pieces.put(id, piece)
   Details(piece)
 }
@@ -44,9 +43,7 @@ export mutation change(_: Staff, edit db: State, id: Text, details: Edit<Details
 export mutation remove(_: Staff, edit db: State, seen: Seen<catalog.Entry>) {
   id = seen.value.id
   seen.check_unchanged(catalog.entry_for(db, id))
-  for (edition_id, _) in access.editions_of(db, id) {
-    stock.remove_unless_reserved(edit db, edition_id)
-  }
+  for (edition_id, _) in db.editions_of(id) { stock.remove_unless_reserved(edit db, edition_id) }
 
   db.pieces.remove(id)
 }

@@ -7,6 +7,7 @@ import ./catalog
 import ./finder
 import ./people
 import ./pieces
+import ./reservations
 import ./reset
 import ./sample
 import ./state { database }
@@ -26,6 +27,7 @@ pub fn add(edit router: backend.Router) {
   finder.add_routes(edit router)
   people.add_routes(edit router)
   pieces.add_routes(edit router)
+  reservations.add_routes(edit router)
   reset.add_routes(edit router)
   sample.add_routes(edit router)
   stock.add_routes(edit router)

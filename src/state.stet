@@ -1,10 +1,15 @@
 // What the server saves, and the rules that it follows. Rows are held in memory, and each change is
 // synced to a log on disk before the reply is sent.
+part access
+
+import calls
+import server/backend { User }
 import server/members
 import server/saved_state
 import server/store
 import ../share/editions { Description }
 import ../share/notes { Opening }
+import ../share/status { Status }
 import ./roles { Role }
 
 // A form shows the message that follows each `where`.
@@ -33,11 +38,34 @@ pub EditionIndexes is store.Indexes<Text, Edition> {
   fn add_keys(edit self, _id: Text, edition: Edition) { @piece.add(edition.piece_id) }
 }
 
+// What a customer reserved, as it was then. It still makes sense if the catalog changes.
+pub data Terms { edition_id: Text, piece_id: Text, title: Text, description: Description }
+
+// A reservation is for one copy. `since` is when it got its status.
+pub data Reservation { customer_id: Text, terms: Terms, status: Status, since: Moment }
+
+pub data ReservationIndexes {
+  customer: store.Index<Text>,
+  open: store.Index<Moment>,
+  ended: store.Index<Moment>,
+}
+
+pub ReservationIndexes is store.Indexes<Text, Reservation> {
+  fn add_keys(edit self, _id: Text, reservation: Reservation) {
+    Reservation { customer_id, status, since, .. } = reservation
+    @customer.add(customer_id)
+    if status.is_open() { @open.add(since) } else { @ended.add(since) }
+  }
+}
+
 pub type State {
   // By user id. Show these to others, and not email addresses.
   pub names: store.Table<Text, UserName> = store.Table(),
   pub pieces: store.Table<Text, Piece> = store.Table(),  // by id, and so oldest first
   pub editions: store.Table<Text, Edition, store.InMemory, EditionIndexes> = store.Table(),
+
+  // This is private, and access.stet says who may see its rows.
+  reservations: store.Table<Text, Reservation, store.InMemory, ReservationIndexes> = store.Table(),
 }
 
 pub State is store.Tables
@@ -63,22 +91,39 @@ pub State is saved_state.Stored {
   // This runs after every change, whichever mutation, job or sign-up made it. If a rule is broken,
   // nothing is saved. Each `proved require` has `stet prove` show that no mutation breaks its rule.
   fn rules(before: State, after: State, edit tx: saved_state.Tx) {
-    State { names, pieces, editions } = after
+    State { names, pieces, editions, reservations } = after
     is_seller = tx.role >= Role.seller.rank()
 
     only_own_name = names.all_changes(before.names, (member_id, _, _) => member_id == tx.user_id)
     tx.guard_rule("only a seller can set someone else's name", only_own_name or is_seller)
 
     is_catalog_unchanged = pieces.all_changes(before.pieces, (_, _, _) => false)
-      and editions.all_changes(before.editions, (_, _, _) => false)
+      and editions.all_changes(before.editions, (_, was, now) => changes_only_reserved(was, now))
     kept_catalog =
       tx.keeps_rule("only a seller changes the catalog", is_seller or is_catalog_unchanged)
     proved require kept_catalog
+
+    is_by_right_person = reservations.all_changes(before.reservations, (_, _, now) => {
+      reservation = now else return false
+      match reservation.status {
+        :asked | :canceled => reservation.customer_id == tx.user_id
+        :ready | :collected | :put_back => is_seller
+      }
+    })
+
+    kept_people =
+      tx.keeps_rule("a customer asks and cancels, and a seller does the rest", is_by_right_person)
+    proved require kept_people
+
+    is_in_order =
+      reservations.all_changes(before.reservations, (_, was, now) => moves_forward(was, now))
+    kept_order = tx.keeps_rule("a reservation keeps its terms, and only moves forward", is_in_order)
+    proved require kept_order
   }
 
   // These run after every change too, and on all the rows when a new release starts.
   fn invariants(before: State, after: State, edit checks: saved_state.Checks) {
-    State { pieces, editions, .. } = after
+    State { pieces, editions, reservations, .. } = after
 
     has_piece = editions.all_new_values(
       before.editions,
@@ -90,5 +135,31 @@ pub State is saved_state.Stored {
         (id, _, _) => pieces.has(id) or editions.count_by(it => it.piece, id) == 0,
       )
     checks.guard_rule("every edition is of a piece in the catalog", has_piece)
+
+    // An Edition can't have more reserved than it has copies. So this is what stops two customers
+    // from both having the last one, and a reserved edition from being removed.
+    is_counted = reservations.totals_match(
+      before.reservations,
+      key: reservation => reservation.terms.edition_id,
+      amount: reservation => if reservation.status.is_open() { 1 } else { 0 },
+      totals: editions,
+      totals_before: before.editions,
+      total: edition => edition.reserved,
+    )
+    kept_count = checks.keeps_rule("every open reservation has a copy of its own", is_counted)
+    proved require kept_count
   }
+}
+
+fn changes_only_reserved(was: Edition?, now: Edition?) -> Bool {
+  (some(a), some(b)) = (was, now) else return false
+  a.piece_id == b.piece_id and a.description == b.description and a.copies == b.copies
+}
+
+// `was` is none for a row that's being added, and `now` for one that's being removed.
+fn moves_forward(was: Reservation?, now: Reservation?) -> Bool {
+  later = now else return false
+  earlier = was else return later.status is :asked
+  is_same_deal = earlier.customer_id == later.customer_id and earlier.terms == later.terms
+  is_same_deal and earlier.status.is_open() and later.status is not :asked
 }

@@ -1,5 +1,6 @@
 // These tests break each rule in `State.rules` on purpose. The mutations never do, so nothing else
 // would notice if a rule were weakened or removed.
+import ../share/editions { Money }
 import ../share/notes { Note }
 
 fn drone() -> Piece {
@@ -19,10 +20,24 @@ fn urtext(copies: Copies, reserved: Copies = 0) -> Edition {
   }
 }
 
+fn reservation(customer_id: Str, status: Status, price: Money = 9.00) -> Reservation {
+  terms = Terms {
+    edition_id: "urtext",
+    piece_id: "drone",
+    title: "Drone",
+    description: Description { name: "Urtext", price },
+  }
+
+  Reservation { customer_id, terms, status, since: Moment.epoch() }
+}
+
+// Ann has reserved the only copy, after canceling once.
 fn small_shop() -> State {
   var shop = State {}
   shop.pieces.insert("drone", drone())
-  shop.editions.insert("urtext", urtext(2))
+  shop.editions.insert("urtext", urtext(1, reserved: 1))
+  shop.reservations.insert("ended", reservation("ann", :canceled))
+  shop.reservations.insert("open", reservation("ann", :asked))
   shop
 }
 
@@ -47,7 +62,10 @@ test "only a seller changes the catalog" {
   rule = "only a seller changes the catalog"
   expect broken_rule("sue", shop => shop.pieces.put("new", drone())) is none
   expect broken_rule(each("ann", ""), shop => shop.pieces.put("new", drone())) == rule
-  expect broken_rule("ann", shop => shop.editions.put(each("urtext", "new"), urtext(3))) == rule
+  expect broken_rule(
+    "ann",
+    shop => shop.editions.put(each("urtext", "new"), urtext(3, reserved: 1)),
+  ) == rule
 }
 
 test "every edition is of a piece in the catalog" {
@@ -57,4 +75,37 @@ test "every edition is of a piece in the catalog" {
     ..urtext(1),
     piece_id: "gone",
   })) == rule
+}
+
+// Saves a reservation, along with the count of reserved copies.
+fn broken_by_saving(user_id: Str, id: Str, saved: Reservation, reserved: Copies) -> Text? {
+  broken_rule(user_id, shop => {
+    shop.reservations.put(id, saved)
+    shop.editions.put("urtext", urtext(1, reserved))
+  })
+}
+
+test "every open reservation has a copy of its own" {
+  rule = "every open reservation has a copy of its own"
+  expect broken_by_saving("bo", "new", reservation("bo", :asked), 1) == rule
+  expect broken_rule(each("bo", "sue"), shop => shop.editions.put("urtext", urtext(1))) == rule
+  expect broken_rule("sue", shop => shop.editions.remove("urtext")) == rule
+}
+
+test "a customer asks and cancels, and a seller does the rest" {
+  rule = "a customer asks and cancels, and a seller does the rest"
+  expect broken_by_saving("ann", "open", reservation("ann", :canceled), 0) is none
+  expect broken_by_saving("sue", "open", reservation("ann", :collected), 0) is none
+  expect broken_by_saving("bo", "open", reservation("ann", :canceled), 0) == rule
+  expect broken_by_saving("ann", "open", reservation("ann", each(:ready, :collected, :put_back)), 0)
+    == rule
+  expect broken_by_saving(each("bo", "sue"), "new", reservation("ann", :asked), 1) == rule
+}
+
+test "a reservation keeps its terms, and only moves forward" {
+  rule = "a reservation keeps its terms, and only moves forward"
+  expect broken_by_saving("sue", "ended", reservation("ann", :collected), 1) == rule
+  expect broken_by_saving("sue", "new", reservation("ann", :collected), 1) == rule
+  expect broken_by_saving("sue", "open", reservation("ann", :ready, price: 90.00), 1) == rule
+  expect broken_by_saving("sue", "open", reservation("bo", :ready), 1) == rule
 }

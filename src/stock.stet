@@ -3,7 +3,6 @@ import calls { Edit, Seen }
 import fields
 import server/backend { Staff, Tx }
 import ../share/editions { Description }
-import ./access
 import ./state { Copies, Edition, State }
 
 pub data Details { description: Description, copies: Copies = 1 }
@@ -17,7 +16,7 @@ fn Stocked.new(id: Str, edition: Edition) -> Stocked {
 }
 
 export query of_piece(_: Staff, db: State, piece_id: Text) -> List<Stocked> {
-  access.editions_of(db, piece_id).map(((id, edition)) => Stocked(id, edition))
+  db.editions_of(piece_id).map(((id, edition)) => Stocked(id, edition))
 }
 
 export mutation add(
@@ -27,7 +26,7 @@ export mutation add(
   piece_id: Text,
   details: Details,
 ) -> Text {
-  _ = access.piece(db, piece_id)
+  _ = db.piece(piece_id)
   id = tx.new_id()
   db.editions.insert(id, Edition {
     piece_id,
@@ -39,7 +38,7 @@ export mutation add(
 }
 
 export mutation change(_: Staff, edit db: State, id: Text, details: Edit<Details>) -> Details {
-  saved = access.edition(db, id)
+  saved = db.edition(id)
   Details { description, copies } = details.over(Stocked(id, saved).details)
   if copies < saved.reserved {
     fail calls.invalid(
@@ -54,7 +53,7 @@ export mutation change(_: Staff, edit db: State, id: Text, details: Edit<Details
 
 // For a customer who walks in without a reservation.
 export mutation sell_one(_: Staff, edit db: State, id: Text) {
-  saved = access.edition(db, id)
+  saved = db.edition(id)
   if saved.copies == 0 { fail calls.invalid("There are no copies left to sell.") }
   if saved.available() == 0 { fail calls.invalid("Every copy that's left is reserved.") }
   db.editions.put(id, Edition { ..saved, copies: saved.copies - 1 })
@@ -62,12 +61,12 @@ export mutation sell_one(_: Staff, edit db: State, id: Text) {
 
 export mutation remove(_: Staff, edit db: State, seen: Seen<Stocked>) {
   id = seen.value.id
-  seen.check_unchanged(Stocked(id, access.edition(db, id)))
+  seen.check_unchanged(Stocked(id, db.edition(id)))
   remove_unless_reserved(edit db, id)
 }
 
 pub fn remove_unless_reserved(edit db: State, id: Str) {
-  edition = access.edition(db, id)
+  edition = db.edition(id)
   if edition.reserved > 0 {
     fail calls.invalid(
       "A customer has reserved “{edition.description.name}”. Hand it over or put it back at the counter first."

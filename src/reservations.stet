@@ -1,0 +1,102 @@
+// How a customer has a copy set aside, and changes their mind.
+import calls { Seen }
+import server/backend { Tx, User }
+import ../share/editions { Description }
+import ../share/status { Status }
+import ./state { Edition, Reservation, State, Terms }
+
+// So that nobody can tie up the whole shop.
+const max_open = 5
+
+pub data OwnReservation { key id: Text, terms: Terms, status: Status, since: Moment }
+
+// Gives the newest first.
+export query mine(user: User, db: State) -> List<OwnReservation> {
+  db.own_reservations(user).reversed().map(((id, it)) => {
+    OwnReservation { id, terms: it.terms, status: it.status, since: it.since }
+  })
+}
+
+// `seen` has the price that the customer was shown, so they can't be given a different one.
+export mutation reserve(
+  user: User,
+  edit db: State,
+  edit tx: Tx,
+  edition_id: Text,
+  seen: Seen<Description>,
+) -> Text {
+  edition = db.edition(edition_id)
+  seen.check_unchanged(edition.description)
+  check_limits(db, user, edition_id)
+  hold_copy(edit db, edition_id)
+
+  Edition { piece_id, description, .. } = edition
+  terms = Terms { edition_id, piece_id, title: db.piece(piece_id).title, description }
+  id = tx.new_id()
+  db.add_reservation(id, Reservation {
+    customer_id: tx.user_id,
+    terms,
+    status: :asked,
+    since: tx.now,
+  })
+
+  id
+}
+
+fn check_limits(db: State, user: User, edition_id: Str) {
+  open = db.own_reservations(user).filter(((_, it)) => it.status.is_open())
+  if open.any(((_, it)) => it.terms.edition_id == edition_id) {
+    fail calls.invalid("You've already reserved a copy of that edition.")
+  }
+
+  if open.size >= max_open {
+    fail calls.invalid(
+      "You can reserve up to {max_open} copies at a time. Collect or cancel one first."
+    )
+  }
+}
+
+// The rules would hold if everyone were refused, so this claims that a free copy is always given.
+fn hold_copy(edit db: State, edition_id: Text) {
+  claim succeeds
+    == ((old db).editions.row(edition_id) is some(found) and found.reserved < found.copies)
+
+  edition = db.edition(edition_id)
+  if edition.available() == 0 { fail calls.invalid("Sorry, the last copy has just gone.") }
+  db.editions.put(edition_id, Edition { ..edition, reserved: edition.reserved + 1 })
+}
+
+export mutation cancel(user: User, edit db: State, edit tx: Tx, id: Text) {
+  if db.reservation(user, id).customer_id != tx.user_id {
+    fail calls.forbidden("Only the customer can cancel. Put the copy back instead.")
+  }
+
+  advance(edit db, user, id, :canceled, tx.now)
+}
+
+// Gives a reservation its next status, and keeps its edition's counts in step.
+pub fn advance(edit db: State, user: User, id: Str, status: Status, now: Moment) {
+  saved = db.reservation(user, id)
+  if not saved.status.is_open() or saved.status == status {
+    fail calls.invalid(too_late(saved.status))
+  }
+
+  db.put_reservation(id, Reservation { ..saved, status, since: now })
+  if status.is_open() { return }
+
+  edition = db.editions.get(saved.terms.edition_id) else panic("a reserved edition isn't removed")
+  copies = if status is :collected { edition.copies - 1 } else { edition.copies }
+  db.editions.put(saved.terms.edition_id, Edition {
+    ..edition,
+    copies,
+    reserved: edition.reserved - 1,
+  })
+}
+
+table too_late(status: Status) -> Str {
+  :asked     => "That copy has already been asked for."
+  :ready     => "That copy has already been set aside."
+  :collected => "That copy has already been collected."
+  :canceled  => "That reservation has been canceled."
+  :put_back  => "That copy has been put back on the shelf."
+}

@@ -1,0 +1,99 @@
+import calls { ExportCall }
+import tasks
+import server/scenarios { anonymous, kill, start }
+import ./account { joined }
+import ./main { play }
+import ./pieces { entry }
+import ./stock { Shop, first_steps, shop_with }
+
+pub fn reserving(edition_id: Str) -> ExportCall<Text> {
+  Server.reservations.reserve(edition_id, Seen.of(first_steps))
+}
+
+// Gives how many copies are in the shop, how many are reserved, and how many customers are offered.
+pub fn counts(shop: Shop) -> (Int, Int, Int) {
+  stocked = shop.stocked()
+  (stocked.details.copies, stocked.reserved, entry(shop.piece_id).offers[0].available)
+}
+
+test "of five customers who ask at once, only as many succeed as there are copies" with scenarios {
+  copies = each(1, 3)
+  play(() => {
+    (shop, customers) = (shop_with(copies), ["ann", "bo", "cy", "di", "ed"].map(joined))
+    simulate(only: [], () => {
+      replies = tasks.map_index(5, i => customers[i].post_call(reserving(shop.edition_id)))
+      expect replies.count(reply => reply.status() == 200) == copies
+      expect replies.count(reply => reply.contains("the last copy has just gone")) == 5 - copies
+    })
+
+    expect counts(shop) == (copies, copies, 0)
+  })
+}
+
+test "only its customer can cancel a reservation, which frees the copy once" with scenarios {
+  play(() => {
+    (shop, ann, bo) = (shop_with(1), joined("ann"), joined("bo"))
+    canceling = Server.reservations.cancel(ann.send(reserving(shop.edition_id)))
+    expect bo.send(canceling) fails e and e.kind is :not_found
+    expect shop.seller.send(canceling) fails e and e.kind is :forbidden
+    ann.send(canceling)
+    expect anonymous().send(reserving(shop.edition_id)) fails e and e.kind is :signed_out
+    _ = bo.send(reserving(shop.edition_id))
+    expect ann.send(canceling) fails e and e.message == "That reservation has been canceled."
+    expect counts(shop) == (1, 1, 0)
+  })
+}
+
+test "a reserved copy can't be sold, counted away or removed" with scenarios {
+  play(() => {
+    shop = shop_with(1)
+    _ = joined("ann").send(reserving(shop.edition_id))
+    expect shop.seller.send(Server.stock.sell_one(shop.edition_id)) fails e
+      and e.message == "Every copy that's left is reserved."
+    expect shop.change_to(first_steps, 0) fails e
+      and e.message.contains("Customers have reserved 1.")
+    for removing in [
+      Server.stock.remove(Seen.of(shop.stocked())),
+      Server.pieces.remove(Seen.of(entry(shop.piece_id))),
+    ] {
+      expect shop.seller.send(removing) fails e and e.message.contains("has reserved “First Steps”")
+    }
+
+    expect counts(shop) == (1, 1, 0)
+  })
+}
+
+test "a customer gets the price that they saw, or is told that it has changed" with scenarios {
+  play(() => {
+    (shop, ann) = (shop_with(2), joined("ann"))
+    _ = ann.send(reserving(shop.edition_id))
+    shop.change_to(Description { ..first_steps, price: 45.00 }, 2)
+    expect ann.send(Server.reservations.mine())[0].terms.description.price == 4.50
+    expect joined("bo").send(reserving(shop.edition_id)) fails e and e.code == "changed_elsewhere"
+  })
+}
+
+test "a customer holds one copy of an edition, and five in all" with scenarios {
+  play(() => {
+    (shop, ann) = (shop_with(2), joined("ann"))
+    first = ann.send(reserving(shop.edition_id))
+    expect ann.send(reserving(shop.edition_id)) fails e and e.message.contains("already reserved")
+    for _ in 0..4 { _ = ann.send(reserving(shop.add_edition(first_steps, 1))) }
+    expect ann.send(reserving(shop.add_edition(first_steps, 1))) fails e
+      and e.message.contains("up to 5")
+    ann.send(Server.reservations.cancel(first))
+    _ = ann.send(reserving(shop.edition_id))
+  })
+}
+
+test "a reservation is saved once, even if the server crashes or its disk fails" with scenarios {
+  play(() => {
+    (shop, ann) = (shop_with(2), joined("ann"))
+    same_call = ann.with_header("idempotency-key", "first-reservation")
+    _ = simulate(() => same_call.post_call(reserving(shop.edition_id)))
+    _ = same_call.send(reserving(shop.edition_id))
+    kill()
+    start([])
+    expect counts(shop) == (2, 1, 1) and ann.send(Server.reservations.mine()).size == 1
+  })
+}
