@@ -29,7 +29,7 @@ pub table Level | difficulty: Int | label: Str     | grades: Str {
 pub const currency = "USD"
 
 pub type Money = Decimal(2)
-pub type Price = Money where it.units >= 0, "A price can't be negative."
+pub type Price = Money where 0 <= it.units < 1_000_000, "Enter a price from 0 to 9,999.99."
 
 pub type EditionName = Text
   where not it.is_blank() and it.char_count() <= 100, "Name the edition in up to 100 characters."

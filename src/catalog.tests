@@ -74,10 +74,10 @@ test "a player is shown the editions at their level, and the best one in stock i
     tab.type("My level", "intermediate")
     tab.reload()
     expect tab.texts(css(".suggested .name")) == ["Cheap"] and tab.is_visible("Suggested for you")
-    expect tab.texts(css(".playable .name")) == ["Cheap", "First Steps", "Dear", "Sold Out"]
-    expect tab.texts(css(".playable .price")) == ["$6.25", "$4.50", "$9.00", "$7.00"]
+    expect tab.texts(css(".playable .name")) == ["First Steps", "Dear", "Cheap", "Sold Out"]
+    expect tab.texts(css(".playable .price")) == ["$4.50", "$9.00", "$6.25", "$7.00"]
     expect tab.texts(css(".playable .stock"))
-      == ["Last copy", "3 available", "2 available", "None available"]
+      == ["3 available", "2 available", "Last copy", "None available"]
     expect tab.texts(css(".others .name")) == ["Hard", "Bowed"]
     tab.type("I play", "oboe")
     expect tab.is_visible("We have no edition of this for your instrument and level.")

@@ -17,6 +17,19 @@ export query mine(user: User, db: State) -> List<OwnReservation> {
   })
 }
 
+// What the page needs to know before it offers a copy.
+pub data Holdings { is_signed_in: Bool, edition_ids: List<Text> = [] }
+
+export query holdings(user: User?, db: State) -> Holdings by anyone {
+  customer = user else return Holdings { is_signed_in: false }
+  Holdings { is_signed_in: true, edition_ids: editions_held(db, customer) }
+}
+
+fn editions_held(db: State, user: User) -> List<Text> {
+  open = db.own_reservations(user).filter(((_, it)) => it.status.is_open())
+  open.map(((_, it)) => it.terms.edition_id)
+}
+
 // `seen` has the price that the customer was shown, so they can't be given a different one.
 export mutation reserve(
   user: User,
@@ -27,7 +40,7 @@ export mutation reserve(
 ) -> Text {
   edition = db.edition(edition_id)
   seen.check_unchanged(edition.description)
-  check_limits(db, user, edition_id)
+  check_limits(editions_held(db, user), edition_id)
   hold_copy(edit db, edition_id)
 
   Edition { piece_id, description, .. } = edition
@@ -43,13 +56,12 @@ export mutation reserve(
   id
 }
 
-fn check_limits(db: State, user: User, edition_id: Str) {
-  open = db.own_reservations(user).filter(((_, it)) => it.status.is_open())
-  if open.any(((_, it)) => it.terms.edition_id == edition_id) {
+fn check_limits(held: [Text], edition_id: Str) {
+  if held.has(edition_id) {
     fail calls.invalid("You've already reserved a copy of that edition.")
   }
 
-  if open.size >= max_open {
+  if held.size >= max_open {
     fail calls.invalid(
       "You can reserve up to {max_open} copies at a time. Collect or cancel one first."
     )

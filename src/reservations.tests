@@ -1,7 +1,8 @@
 import calls { ExportCall }
 import tasks
+import test_tabs { becomes_true, css, open_tab, wait }
 import server/scenarios { anonymous, kill, start }
-import ./account { joined }
+import ./account { join_by_form, joined }
 import ./main { play }
 import ./pieces { entry }
 import ./stock { Shop, first_steps, shop_with }
@@ -95,5 +96,71 @@ test "a reservation is saved once, even if the server crashes or its disk fails"
     kill()
     start([])
     expect counts(shop) == (2, 1, 1) and ann.send(Server.reservations.mine()).size == 1
+  })
+}
+
+// ## Through the page
+
+test "a visitor finds a tune, joins without losing it, and has a copy set aside"
+    with scenarios, test_tabs {
+  play(() => {
+    (shop, tab) = (shop_with(2), open_tab("/?tune=SUUSD"))
+    tab.type("I play", "piano")
+    tab.type("My level", "easy")
+    tab.click("Set aside First Steps")
+    join_by_form(tab, "ann")
+    expect tab.address() == "/?tune=SUUSD" and tab.is_visible("Suggested for you")
+    tab.click("Set aside First Steps")
+    expect tab.is_visible("Reserved") and not tab.is_visible("Suggested for you")
+    expect counts(shop) == (2, 1, 1)
+  })
+}
+
+test "of two customers who both see the last copy, the slower is told that it's gone"
+    with scenarios, test_tabs {
+  play(() => {
+    address = "/pieces/{shop_with(1).piece_id}"
+    (ann, bo) = (joined("ann").open_tab(address), joined("bo").open_tab(address))
+    bo.set_network(:late_request(2s))
+    bo.click("Set aside First Steps")
+    ann.click("Set aside First Steps")
+    expect becomes_true(5s, () => bo.is_visible("Sorry, the last copy has just gone."))
+    expect ann.is_visible("Reserved") and not bo.is_visible("Reserved")
+    expect bo.is_disabled("Set aside First Steps")
+  })
+}
+
+test "a copy is reserved once, whatever the network does" with scenarios, test_tabs {
+  play(() => {
+    shop = shop_with(3)
+    tab = joined("ann").open_tab("/pieces/{shop.piece_id}")
+    tab.set_network(each(:lost_request(1), :lost_reply(1), :repeat(5s)))
+    tab.click("Set aside First Steps")
+    wait(45s)
+    expect tab.is_visible("Reserved") and counts(shop) == (3, 1, 2)
+  })
+}
+
+test "a customer sees what they'll pay, which leaves out what they've canceled"
+    with scenarios, test_tabs {
+  play(() => {
+    (shop, ann) = (shop_with(2), joined("ann"))
+    urtext = Description { name: "Urtext", price: 12.75 }
+    for customer in [joined("bo"), copy ann] { _ = customer.send(reserving(shop.edition_id)) }
+    _ = ann.send(Server.reservations.reserve(shop.add_edition(urtext, 1), Seen.of(urtext)))
+    tab = ann.open_tab("/reservations")
+    expect tab.texts(css(".open .price")) == ["$12.75", "$4.50"]
+    expect tab.is_visible("To pay when you collect: $17.25")
+    for button in [
+      "Cancel Ode to Joy, First Steps",
+      "Keep it",
+      "Cancel Ode to Joy, Urtext",
+      "Give it up",
+    ] {
+      tab.click(button)
+    }
+
+    expect tab.is_visible("To pay when you collect: $4.50")
+    expect tab.texts(css(".past .badge")) == ["Canceled"]
   })
 }

@@ -98,7 +98,7 @@ test "a seller adds an edition, restocks it, sells one and removes it" with scen
     tab.type("Difficulty", "advanced")
     tab.type("Price in USD", "-1")
     tab.click("Save")
-    expect tab.is_visible("A price can't be negative.")
+    expect tab.is_visible("Enter a price from 0 to 9,999.99.")
     tab.type("Price in USD", "12.5")
     tab.click("Save")
     expect tab.texts(css("td"))[..6] == ["Urtext", "Violin", "Advanced", "$12.50", "1", "0"]

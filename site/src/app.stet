@@ -9,6 +9,7 @@ import ./finder_screen
 import ./people_screen
 import ./piece_editor
 import ./piece_screen
+import ./reservations_screen
 import ./reset_screens
 import ./sign_in { SignInForm }
 

@@ -25,6 +25,11 @@ pub view Layout(children: view()) {
       <nav>
         <a href="/" aria-current={current("")}><Icon name={icons.audio_waveform}/>"Find a tune"</a>
         <a href="/pieces" aria-current={current("pieces")}><Icon name={icons.library}/>"Catalog"</a>
+        if @me is not none {
+          <a href="/reservations" aria-current={current("reservations")}>
+            <Icon name={icons.bookmark}/>"My reservations"
+          </a>
+        }
       </nav>
       <div class="row">
         if @me is some(me) {

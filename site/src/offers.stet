@@ -1,15 +1,22 @@
 // A piece's editions, as they're offered to a customer.
+import calls
+import icons { Icon }
+import widgets/toasts
 import ../../share/editions { Offer }
+import ../../src/reservations
 import ./edition_parts { LevelMeter, price_text }
 import ./player
+import ./sign_in { SignInButton }
 
-// Lists those that the customer can play, beginning with the suggested one.
+// Lists those that the customer can play. Their order doesn't follow the stock, so that no button
+// moves while it's being pressed.
 pub view PlayableOffers(offers: [Offer]) {
-  live suggested = player.current.suggestion(offers)
-  live others =
-    offers.filter(offer => player.current.can_play(offer.description) and offer != @suggested)
+  live playable = offers.filter(offer => player.current.can_play(offer.description))
+  live holdings = Server.reservations.holdings()
+  live has_chosen = offers.any(offer => @holdings?.edition_ids.has(offer.id) == true)
+  live suggested = if @has_chosen { none } else { player.current.suggestion(offers) }
 
-  if @suggested is none and @others.is_empty() {
+  if @playable.is_empty() {
     <p class="muted">
       if offers.is_empty() {
         "We don't stock an edition of this yet."
@@ -19,10 +26,9 @@ pub view PlayableOffers(offers: [Offer]) {
     </p>
   } else {
     <ul class="list offers playable">
-      if @suggested is some(offer) {
-        <OfferRow key={offer.id} offer={offer} is_suggested={true}/>
+      for offer in @playable {
+        <OfferRow offer={offer} is_suggested={offer == @suggested}/>
       }
-      for offer in @others { <OfferRow offer={offer}/> }
     </ul>
   }
 }
@@ -59,5 +65,33 @@ view OfferRow(offer: Offer, is_suggested: Bool = false) {
         }
       </small>
     </div>
+    <div class="action"><ReserveButton offer={offer} is_suggested={is_suggested}/></div>
   </li>
+}
+
+// The count may be out of date by the time that this is pressed. The server decides, and its
+// refusal is shown.
+view ReserveButton(offer: Offer, is_suggested: Bool) {
+  live holdings = Server.reservations.holdings()
+  live decision = calls.deciding_on(offer.description)
+  live label = "Set aside {offer.description.name}"
+
+  fn reserve() {
+    _ = await Server.reservations.reserve(offer.id, @decision.seen)
+    toasts.show("We'll keep a copy for you. Pay when you collect it.", kind: :success)
+  }
+
+  mine = @holdings else return
+
+  if mine.edition_ids.has(offer.id) {
+    <a class="badge success" href="/reservations"><Icon name={icons.check}/>"Reserved"</a>
+  } else if offer.available == 0 {
+    <button aria-label={@label} disabled>"Set aside"</button>
+  } else if mine.is_signed_in {
+    <button class.primary={is_suggested} aria-label={@label} on.click={await reserve()}>
+      "Set aside"
+    </button>
+  } else {
+    <SignInButton class.primary={is_suggested} aria-label={@label}>"Set aside"</SignInButton>
+  }
 }

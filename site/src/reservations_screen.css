@@ -1,0 +1,8 @@
+.title { color: inherit; font: 600 1.25rem var(--font-heading); text-decoration: none }
+.title:hover { text-decoration: underline }
+li { column-gap: 1.25rem }
+li .what { flex: 1 1 18rem }
+li .progress { flex: 0 0 10rem }
+small { display: block }
+.price { min-width: 3.5rem; text-align: end }
+.total { padding-top: 0.9rem; border-top: 1px solid var(--border); text-align: end; max-width: none }
