@@ -42,6 +42,15 @@ pub fn State.own_reservations(self, user: User) -> List<(Text, Reservation)> {
   @reservations.all_with_key(it => it.customer, user.id).to_list()
 }
 
+// Only a seller's request comes with a Staff, so nobody else can be given these two lists.
+pub fn State.open_reservations(self, _: Staff) -> List<(Text, Reservation)> {
+  @reservations.all_by(it => it.open).to_list()
+}
+
+pub fn State.last_ended(self, _: Staff, count: Size) -> List<(Text, Reservation)> {
+  @reservations.all_by(it => it.ended).reversed().limit(count).to_list()
+}
+
 // `State.rules` says who may make each change.
 pub fn State.add_reservation(edit self, id: Str, take row: Reservation) {
   @reservations.insert(id, row)

@@ -21,8 +21,7 @@ test "each route keeps users apart" with scenarios {
 }
 
 // The test above lets a `:shared` route send anything. This one plays a scene twice, changing only
-// a secret, and fails if any route then sends an outsider something different. Copy it for each
-// thing that your app hides, such as a private title or a bid.
+// a secret, and fails if any route then sends an outsider something different.
 test "only staff can tell what a member's email address is" with scenarios {
   set_time_limit(5m)
   two_worlds.run(play, worlds => {
@@ -32,6 +31,20 @@ test "only staff can tell what a member's email address is" with scenarios {
       outsiders: [bo, anonymous()],
       () => admin.post_call(Server.people.invite("Ann", "ann@example.com", :customer)),
       () => admin.post_call(Server.people.invite("Ann", "amy@example.com", :customer)),
+    )
+  })
+}
+
+// Everyone sees the count go down, so the secret is who took the copy.
+test "only a seller can tell who has reserved a copy" with scenarios {
+  set_time_limit(5m)
+  two_worlds.run(play, worlds => {
+    (shop, ann, bo, cy) = (shop_with(2), joined("ann"), joined("bo"), joined("cy"))
+    _ = worlds.secretly_either(
+      owner: shop.seller,
+      outsiders: [cy, anonymous()],
+      () => ann.post_call(reserving(shop.edition_id)),
+      () => bo.post_call(reserving(shop.edition_id)),
     )
   })
 }
@@ -53,7 +66,10 @@ fn set_up_users(name: Str) -> Customer {
   Customer {
     people: [user],
     staff: [copy admin, copy clerk],  // They may see every user's data.
-    staff_only: ["/_calls/people/*", "/_calls/pieces/*", "/_calls/sample/*", "/_calls/stock/*"],
+    staff_only: [
+      "/_calls/counter/*", "/_calls/people/*", "/_calls/pieces/*", "/_calls/sample/*",
+      "/_calls/stock/*",
+    ],
     refused: [(signed_out, "/_calls/account/my_name"), (clerk, only_for_admins)],
     leavers: [(leaver, admin.new_call(Server.people.set_disabled(leaver_id, true)))],
   }

@@ -1,0 +1,57 @@
+// What a seller does with customers' reservations. A reservation's terms never change, so these
+// mutations need only its id.
+import fields
+import server/backend { Now, Staff, Tx, User }
+import ../share/status { Status }
+import ./account
+import ./reservations
+import ./state { database, Reservation, State, Terms }
+
+const time_to_collect = 14 * 24h
+const max_past = 500
+
+pub data Ticket {
+  key id: Text,
+  customer: Text,
+  email: Text,
+  terms: Terms,
+  status: Status,
+  since: Moment,
+  is_overdue: Bool,
+}
+
+pub Ticket is fields.Fields
+
+// Gives the one that has waited longest first.
+export query open(staff: Staff, now: Now) -> List<Ticket> {
+  database.state().open_reservations(staff).map(((id, it)) => ticket(id, it, now))
+}
+
+export query past(staff: Staff, now: Now) -> List<Ticket> {
+  database.state().last_ended(staff, max_past).map(((id, it)) => ticket(id, it, now))
+}
+
+fn ticket(id: Str, reservation: Reservation, now: Moment) -> Ticket {
+  Reservation { customer_id, terms, status, since } = reservation
+  Ticket {
+    id,
+    customer: account.name_of(database.state(), customer_id),
+    email: database.members().get(customer_id)?.name else "",
+    terms,
+    status,
+    since,
+    is_overdue: status is :ready and now - since > time_to_collect,
+  }
+}
+
+export mutation mark_ready(staff: Staff, edit db: State, edit tx: Tx, id: Text) {
+  reservations.advance(edit db, User.of_staff(staff), id, :ready, tx.now)
+}
+
+export mutation mark_collected(staff: Staff, edit db: State, edit tx: Tx, id: Text) {
+  reservations.advance(edit db, User.of_staff(staff), id, :collected, tx.now)
+}
+
+export mutation put_back(staff: Staff, edit db: State, edit tx: Tx, id: Text) {
+  reservations.advance(edit db, User.of_staff(staff), id, :put_back, tx.now)
+}

@@ -1,0 +1,92 @@
+import calls { Seen }
+import tasks
+import server/scenarios { wait }
+import ./account { joined, signed_in }
+import ./main { play }
+import ./people { invited }
+import ./pieces { entry }
+import ./reservations { counts, reserving }
+import ./stock { shop_with }
+
+test "collecting takes a copy out of the stock, and putting one back frees it" with scenarios {
+  play(() => {
+    (shop, (sue, _)) = (shop_with(3), invited("sue", :seller))
+    ids = ["ann", "bo"].map(name => joined(name).send(reserving(shop.edition_id)))
+    sue.send(Server.counter.mark_ready(ids[0]))
+    expect counts(shop) == (3, 2, 1)
+    sue.send(Server.counter.mark_collected(ids[0]))
+    expect sue.send(Server.counter.mark_collected(ids[0])) fails e
+      and e.message == "That copy has already been collected."
+    expect counts(shop) == (2, 1, 1)
+    sue.send(Server.counter.put_back(ids[1]))
+    expect sue.send(Server.counter.mark_ready(ids[1])) fails e
+      and e.message == "That copy has been put back on the shelf."
+    expect counts(shop) == (2, 0, 2)
+  })
+}
+
+test "if a customer cancels as the seller hands the copy over, just one of them succeeds"
+    with scenarios {
+  play(() => {
+    (shop, ann) = (shop_with(1), joined("ann"))
+    id = ann.send(reserving(shop.edition_id))
+    attempts = [
+      (ann, Server.reservations.cancel(id)),
+      (copy shop.seller, Server.counter.mark_collected(id)),
+    ]
+    simulate(only: [], () => {
+      worked = tasks.map_index(2, i => attempts[i].0.post_call(attempts[i].1).status() < 300)
+      expect worked[0] != worked[1]
+      expect counts(shop) == if worked[0] { (1, 0, 1) } else { (0, 0, 0) }
+    })
+  })
+}
+
+test "a customer can't work the counter, even for their own copy" with scenarios {
+  play(() => {
+    ann = joined("ann")
+    id = ann.send(reserving(shop_with(1).edition_id))
+    for call in [
+      Server.counter.mark_ready(id),
+      Server.counter.mark_collected(id),
+      Server.counter.put_back(id),
+    ] {
+      expect ann.send(call) fails e and e.kind is :forbidden
+    }
+
+    for call in [Server.counter.open(), Server.counter.past()] {
+      expect ann.send(call) fails e and e.kind is :forbidden
+    }
+  })
+}
+
+test "a past reservation outlasts its piece" with scenarios {
+  play(() => {
+    (shop, ann) = (shop_with(1), joined("ann"))
+    shop.seller.send(Server.counter.mark_collected(ann.send(reserving(shop.edition_id))))
+    shop.seller.send(Server.pieces.remove(Seen.of(entry(shop.piece_id))))
+    expect ann.send(Server.reservations.mine())[0].terms.title == "Ode to Joy"
+    expect shop.seller.send(Server.counter.past())[0].terms.title == "Ode to Joy"
+  })
+}
+
+// The server is stopped meanwhile, which makes the days pass quickly.
+fn close_shop_for(time: Duration) {
+  scenarios.kill()
+  wait(time)
+  scenarios.start([])
+}
+
+test "a copy is overdue fourteen days after it's set aside, but is still kept" with scenarios {
+  play(() => {
+    id = joined("ann").send(reserving(shop_with(1).edition_id))
+    close_shop_for(20 * 24h)
+    expect not signed_in("admin").send(Server.counter.open())[0].is_overdue
+    signed_in("admin").send(Server.counter.mark_ready(id))
+    close_shop_for(14 * 24h - 1h)
+    expect not signed_in("admin").send(Server.counter.open())[0].is_overdue
+    close_shop_for(2h)
+    expect signed_in("admin").send(Server.counter.open())[0].is_overdue
+    signed_in("admin").send(Server.counter.mark_collected(id))
+  })
+}
