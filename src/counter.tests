@@ -1,5 +1,6 @@
 import calls { Seen }
 import tasks
+import test_tabs { becomes_true, css }
 import server/scenarios { wait }
 import ./account { joined, signed_in }
 import ./main { play }
@@ -77,7 +78,8 @@ fn close_shop_for(time: Duration) {
   scenarios.start([])
 }
 
-test "a copy is overdue fourteen days after it's set aside, but is still kept" with scenarios {
+test "a copy is overdue fourteen days after it's set aside, but is still kept"
+    with scenarios, test_tabs {
   play(() => {
     id = joined("ann").send(reserving(shop_with(1).edition_id))
     close_shop_for(20 * 24h)
@@ -86,7 +88,38 @@ test "a copy is overdue fourteen days after it's set aside, but is still kept" w
     close_shop_for(14 * 24h - 1h)
     expect not signed_in("admin").send(Server.counter.open())[0].is_overdue
     close_shop_for(2h)
-    expect signed_in("admin").send(Server.counter.open())[0].is_overdue
+    tab = signed_in("admin").open_tab("/counter")
+    expect tab.texts(css("dd")) == ["0", "1", "1"] and tab.texts(css("td .badge")) == ["Overdue"]
     signed_in("admin").send(Server.counter.mark_collected(id))
+  })
+}
+
+test "a seller works through the requests, and the customer sees each step"
+    with scenarios, test_tabs {
+  set_time_limit(120s)
+  play(() => {
+    (shop, customers) = (shop_with(3), ["ann", "bo", "cy"].map(joined))
+    for customer in customers { _ = customer.send(reserving(shop.edition_id)) }
+    (till, ann) = (shop.seller.open_tab("/counter"), customers[0].open_tab("/reservations"))
+    expect till.texts(css(".customer")) == ["ann", "bo", "cy"] and till.is_visible("bo@example.com")
+    expect ann.count(css("nav a[href='/counter']")) == 0
+
+    till.click("Ready: ann's Ode to Joy")
+    expect till.texts(css("dd")) == ["2", "1", "0"] and till.texts(css("nav .badge")) == ["2"]
+    expect till.texts(css("td .badge")) == ["To fetch", "To fetch", "Set aside"]
+    expect becomes_true(5s, () => ann.is_visible("Ready to collect"))
+
+    wait(1s)
+    till.click("Collected: ann's Ode to Joy")
+    expect till.is_visible("First Steps, with $4.50 to pay.")
+    till.click("Mark collected")
+    expect becomes_true(5s, () => ann.texts(css(".past .badge")) == ["Collected"])
+
+    wait(1s)
+    for button in ["Put back: cy's Ode to Joy", "Put it back"] { till.click(button) }
+    expect till.texts(css(".customer")) == ["bo"] and till.is_visible("$4.50")
+    till.click("Past")
+    expect till.texts(css(".customer")) == ["cy", "ann"]
+    expect till.texts(css("td .badge")) == ["Put back by the shop", "Collected"]
   })
 }

@@ -5,6 +5,7 @@ import site
 import ./layout { Layout }
 import ./account_screen
 import ./catalog_screen
+import ./counter_screen
 import ./finder_screen
 import ./people_screen
 import ./piece_editor

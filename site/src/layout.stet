@@ -6,6 +6,7 @@ import widgets/dialog
 import widgets/menus
 import widgets/toasts
 import ../../src/account { Me }
+import ../../src/counter
 import ./sign_in { SignInAgain }
 
 // Goes around every screen.
@@ -25,6 +26,7 @@ pub view Layout(children: view()) {
       <nav>
         <a href="/" aria-current={current("")}><Icon name={icons.audio_waveform}/>"Find a tune"</a>
         <a href="/pieces" aria-current={current("pieces")}><Icon name={icons.library}/>"Catalog"</a>
+        if @me?.is_seller == true { <CounterLink/> }
         if @me is not none {
           <a href="/reservations" aria-current={current("reservations")}>
             <Icon name={icons.bookmark}/>"My reservations"
@@ -51,6 +53,18 @@ pub view Layout(children: view()) {
 // Gives the `aria-current` of a link to the addresses that begin with this segment.
 fn current(segment: Str) -> Literal? {
   if (router.segments().first() else "") == segment { "page" } else { none }
+}
+
+// The badge tells a seller of new requests, whichever screen is open.
+view CounterLink() {
+  live open = Server.counter.open()
+  live to_fetch = @open?.count(ticket => ticket.status is :asked) else 0
+
+  <a href="/counter" aria-current={current("counter")}>
+    <Icon name={icons.concierge_bell}/>
+    "Counter"
+    if @to_fetch > 0 { <span class="badge primary">"{@to_fetch}"</span> }
+  </a>
 }
 
 view AccountMenu(me: Me) {

@@ -1,0 +1,3 @@
+small { display: block; color: var(--muted-foreground); font-weight: normal }
+.stats { grid-template-columns: repeat(3, 1fr) }
+.buttons { display: flex; justify-content: end; gap: 0.4rem }
