@@ -12,6 +12,8 @@
 }
 
 .field-pair { display: grid; grid-template-columns: 1fr 1fr; gap: 1rem; align-items: start }
+.field-pair > small { grid-column: 1 / -1; margin-top: -0.5rem }
+.edition-dialog { width: 36rem }
 .short-form { max-width: 28rem }
 
 .sign-in { width: 100%; max-width: 24rem; margin-inline: auto }

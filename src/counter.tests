@@ -123,3 +123,15 @@ test "a seller works through the requests, and the customer sees each step"
     expect till.texts(css("td .badge")) == ["Put back by the shop", "Collected"]
   })
 }
+
+test "the counter's buttons fit on a phone" with scenarios, test_tabs {
+  set_time_limit(120s)
+  play(() => {
+    shop = shop_with(1)
+    _ = joined("ann").send(reserving(shop.edition_id))
+    tab = shop.seller.open_tab("/counter")
+    tab.resize(390, 800)
+    button = tab.bounding_box("Put back: ann's Ode to Joy")
+    expect button.x + button.width <= 390.0
+  })
+}

@@ -89,7 +89,7 @@ test "a visitor narrows the list with the buttons and the keys" with scenarios, 
     wait(1s)
     expect tab.address() == "/?tune=SUUSDD" and tab.is_visible("Where does note 8 go?")
     expect tab.texts(css("h3")) == ["Ode to Joy", "Twinkle, Twinkle, Little Star"]
-    expect tab.texts(css(".rank")) == ["1", "2"] and tab.is_visible("2 pieces could be yours")
+    expect tab.texts(css(".rank")) == ["1", "2"] and tab.is_visible("2 pieces could be it")
     expect tab.texts(css(".verdict")) == ["Exact match", "1 slip"]
     for i, y in [78, 78, 60, 42, 42, 60, 78] {
       expect tab.attribute(css(".shape circle:nth-of-type({i + 1})"), "cy") == "{y}"

@@ -8,7 +8,7 @@ import ./layout { Field }
 pub view NewEditionDialog(piece_id: Str, on.close) {
   var draft = Draft<Details>.blank()
 
-  <dialog.AlertDialog aria-label="New edition" on.close={on.close()}>
+  <dialog.AlertDialog aria-label="New edition" class="edition-dialog" on.close={on.close()}>
     <form
       edits={edit @draft}
       key={piece_id}
@@ -26,7 +26,7 @@ pub view NewEditionDialog(piece_id: Str, on.close) {
 pub view EditEditionDialog(row: Stocked, on.close) {
   var draft = Draft.of(row.details)
 
-  <dialog.AlertDialog aria-label="Edit edition" on.close={on.close()}>
+  <dialog.AlertDialog aria-label="Edit edition" class="edition-dialog" on.close={on.close()}>
     <form
       edits={edit @draft}
       key={row.id}

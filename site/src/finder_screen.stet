@@ -35,7 +35,7 @@ view FinderScreen(edit tune: Text = "", edit page: Int = 1) at "/" in Layout {
       <hgroup>
         <h1>"How does it go?"</h1>
         <p>
-          "Hum it from the start, and press a button for each note. Any key will do, and a slip won't lose it."
+          "Hum the tune from the start, and tell us whether each note goes up, goes down or stays the same. Don't worry about a slip."
         </p>
       </hgroup>
       <div class="card stack pad"><PressPad presses={@presses} on.act={act(value)}/></div>
@@ -62,7 +62,7 @@ view FinderScreen(edit tune: Text = "", edit page: Int = 1) at "/" in Layout {
 view Matches(results: Results, has_pressed: Bool) {
   <h2 id="results-heading" tabindex="-1" aria-live="polite">
     if has_pressed {
-      "{results.total.with_noun("piece", "pieces")} could be yours"
+      "{results.total.with_noun("piece", "pieces")} could be it"
     } else {
       "{results.total.with_noun("piece", "pieces")} to choose from"
     }

@@ -1,8 +1,9 @@
 .match { gap: 0.6rem }
-hgroup { flex: 1 1 11rem; min-width: 0; overflow-wrap: anywhere }
+hgroup { gap: 0; flex: 1 1 6rem; min-width: 0; overflow-wrap: anywhere }
 h3 { font-family: var(--font-heading); font-size: 1.35rem }
 h3 a { color: inherit; text-decoration: none }
 h3 a:hover { text-decoration: underline }
+.match p { margin-block: 0 }
 .slips { color: var(--slipped) }
 .more { width: fit-content }
 

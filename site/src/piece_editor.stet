@@ -86,8 +86,10 @@ view OpeningField(edit typed: Draft<Text>) {
     </button>
     <ListenButton tune_id="draft" title="these notes" tune={@tune}/>
   </div>
-  <Staff tune={@tune} sounding={sound.sounding_note("draft")}/>
+
+  // The staff comes second, so that the keys stay still as it grows.
   <Piano on.play={append(value)}/>
+  <Staff tune={@tune} sounding={sound.sounding_note("draft")}/>
   <div>
     <label>
       "Notes as text"

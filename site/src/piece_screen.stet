@@ -23,12 +23,15 @@ view PieceScreen(id: Text) at "/pieces/{id}" in Layout {
     <ListenButton tune_id={id} title={@entry.title} tune={@entry.opening}/>
     if @is_seller { <SellerButtons entry={@entry}/> }
   </header>
-  <div class="card"><Staff tune={@entry.opening} sounding={sound.sounding_note(id)}/></div>
+  <div class="card">
+    <Staff tune={@entry.opening} sounding={sound.sounding_note(id)} is_large={true}/>
+  </div>
   if @is_seller {
     <StockTable piece_id={id}/>
   } else {
     <section>
-      <header><h2>"Editions for you"</h2><PlayerPicker/></header>
+      <h2>"Editions for you"</h2>
+      <div class="short-form"><PlayerPicker/></div>
       <PlayableOffers offers={@entry.offers}/>
     </section>
     <OtherOffers offers={@entry.offers}/>

@@ -8,7 +8,7 @@ live saved = storage.slot("player", Player {}, area: :device)
 pub live current = @saved.value
 
 pub view PlayerPicker() {
-  <div class="field-pair player-picker">
+  <div class="field-pair">
     <label>
       "I play"
       <select
@@ -26,9 +26,16 @@ pub view PlayerPicker() {
       <select value={@current.level} on.change={@saved.set(Player { ..@current, level: value })}>
         <option value="">"Any level"</option>
         for level in Level.all {
-          <option value={level.name}>"{level.label} ({level.grades})"</option>
+          <option value={level.name}>{level.label}</option>
         }
       </select>
     </label>
+    <small class="muted">
+      if @current is Player { instrument: some(_), level: some(level) } {
+        "We'll show editions no harder than {level.label.lower_ascii()} ({level.grades})."
+      } else {
+        "Choose both, and we'll suggest an edition that you can play."
+      }
+    </small>
   </div>
 }

@@ -66,7 +66,7 @@ view ReservationRow(reservation: OwnReservation) {
       </span>
       <small>
         if reservation.status is :asked {
-          "We'll fetch it from the shelf"
+          "We're fetching it"
         } else {
           "{locale.date_time(reservation.since)}"
         }

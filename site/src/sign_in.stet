@@ -21,7 +21,7 @@ pub view SignInForm() {
   var is_joining = false
 
   <div class="card stack sign-in">
-    <h1>"Welcome"</h1>
+    <hgroup><h1>"Welcome"</h1><p>"With an account, you can have copies set aside."</p></hgroup>
     if @is_joining {
       <JoinForm/>
     } else {

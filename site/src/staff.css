@@ -20,3 +20,4 @@ ellipse, circle, .flag { fill: currentColor }
 .sounding { color: var(--primary-text); filter: drop-shadow(0 0 4px currentColor) }
 
 @media (max-width: 40rem) { svg { zoom: 0.7 } }
+@media (min-width: 60rem) { .large svg { zoom: 1.5 } }

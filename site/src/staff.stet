@@ -6,10 +6,15 @@ import ./engraving
 // How a note is colored, to show how it compares with a search.
 pub type Ink = written | matched | slipped | unreached
 
-pub view Staff(tune: [Note], inks: [Ink] = [], sounding: Int? = none) {
+pub view Staff(tune: [Note], inks: [Ink] = [], sounding: Int? = none, is_large: Bool = false) {
   live extent = engraving.extent(tune)
 
-  <div class="staff" role="img" aria-label="Notes: {tune.map(notation.pitch_name).join(" ")}">
+  <div
+    class="staff"
+    class.large={is_large}
+    role="img"
+    aria-label="Notes: {tune.map(notation.pitch_name).join(" ")}"
+  >
     <Segment extent={@extent} width={42}><Clef/></Segment>
     for i, note in tune key i {
       sign = engraving.sign_before(note, tune[..i])

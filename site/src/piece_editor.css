@@ -1,0 +1,3 @@
+/* The piano needs more room than a form usually has. */
+form { max-width: none }
+textarea { min-height: 3rem }
