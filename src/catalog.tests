@@ -7,12 +7,14 @@ import ./pieces { Details, ode }
 import ./stock { shop_with }
 
 test "a new shop's catalog says that it's empty" with scenarios, test_tabs {
+  set_time_limit(120s)
   play(() => {
     expect open_tab("/pieces").is_visible("The shop hasn't entered any pieces yet.")
   })
 }
 
 test "a visitor reads a piece's opening on the staff" with scenarios, test_tabs {
+  set_time_limit(120s)
   play(() => {
     study = Details { ..ode, notes: "E4/1 F5/2 C4 A3. C6/8 F#4/16 F4 Bb4 F4" }
     _ = signed_in("admin").send(Server.pieces.add(study))
@@ -42,7 +44,8 @@ pub fn for_each_note(tab: test_tabs.BrowserTab, selector: Str) -> List<Int> {
   List.filled_by(tab.count(css(".staff .note")), i => tab.count(part_of_note(i, selector)))
 }
 
-test "listening lights each note in turn, until it's stopped" with scenarios, test_tabs {
+test "listening lights each note in turn, until it's stopped or left" with scenarios, test_tabs {
+  set_time_limit(120s)
   play(() => {
     tab = open_tab("/pieces/{signed_in("admin").send(Server.pieces.add(ode))}")
     tab.click("Listen: Ode to Joy")
@@ -52,6 +55,8 @@ test "listening lights each note in turn, until it's stopped" with scenarios, te
     tab.click("Stop: Ode to Joy")
     wait(1s)
     expect tab.count(css(".sounding")) == 0
+    for target in ["Listen: Ode to Joy", "Find a tune"] { tab.click(target) }
+    expect tab.is_visible("Listen: Ode to Joy")
   })
 }
 

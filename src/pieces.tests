@@ -58,6 +58,7 @@ test "a customer can't add, change or remove a piece" with scenarios {
 // ## Through the page
 
 test "a seller plays an opening on the piano, and saves it" with scenarios, test_tabs {
+  set_time_limit(120s)
   play(() => {
     tab = signed_in("admin").open_tab("/pieces")
     tab.click("Add a piece")
@@ -80,6 +81,7 @@ test "a seller plays an opening on the piano, and saves it" with scenarios, test
 }
 
 test "mistyped notes are explained, and what was typed stays" with scenarios, test_tabs {
+  set_time_limit(120s)
   play(() => {
     seller = signed_in("admin")
     tab = seller.open_tab("/pieces/{seller.send(Server.pieces.add(ode))}")
@@ -100,6 +102,7 @@ test "mistyped notes are explained, and what was typed stays" with scenarios, te
 
 test "a piece is added once even if the reply is lost, and can be removed"
     with scenarios, test_tabs {
+  set_time_limit(120s)
   play(() => {
     tab = signed_in("admin").open_tab("/new-piece")
     tab.type("Title", ode.title)

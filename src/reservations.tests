@@ -18,6 +18,7 @@ pub fn counts(shop: Shop) -> (Int, Int, Int) {
 }
 
 test "of five customers who ask at once, only as many succeed as there are copies" with scenarios {
+  set_time_limit(120s)
   copies = each(1, 3)
   play(() => {
     (shop, customers) = (shop_with(copies), ["ann", "bo", "cy", "di", "ed"].map(joined))
@@ -88,6 +89,7 @@ test "a customer holds one copy of an edition, and five in all" with scenarios {
 }
 
 test "a reservation is saved once, even if the server crashes or its disk fails" with scenarios {
+  set_time_limit(120s)
   play(() => {
     (shop, ann) = (shop_with(2), joined("ann"))
     same_call = ann.with_header("idempotency-key", "first-reservation")

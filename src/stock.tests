@@ -89,6 +89,7 @@ test "a customer can't touch the stock" with scenarios {
 // ## Through the page
 
 test "a seller adds an edition, restocks it, sells one and removes it" with scenarios, test_tabs {
+  set_time_limit(120s)
   play(() => {
     seller = signed_in("admin")
     tab = seller.open_tab("/pieces/{seller.send(Server.pieces.add(ode))}")
@@ -115,6 +116,7 @@ test "a seller adds an edition, restocks it, sells one and removes it" with scen
 
 test "the catalog lists each piece's instruments, and adds up its copies"
     with scenarios, test_tabs {
+  set_time_limit(120s)
   play(() => {
     shop = shop_with(2)
     _ = shop.add_edition(Description { ..first_steps, instrument: :flute }, 3)

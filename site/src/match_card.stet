@@ -8,6 +8,7 @@ import ./staff { Ink, Staff }
 
 pub view MatchCard(found: Found) {
   live entry = found.entry
+  live playing = sound.playback(@entry.opening)
   live report = report_on(found.marks, @entry.opening.size)
 
   <article class="card stack match">
@@ -23,9 +24,9 @@ pub view MatchCard(found: Found) {
           count => <span class="badge warning verdict">{count.with_noun("slip", "slips")}</span>
         }
       }
-      <ListenButton tune_id={@entry.id} title={@entry.title} tune={@entry.opening}/>
+      <ListenButton playing={@playing} title={@entry.title}/>
     </div>
-    <Staff tune={@entry.opening} inks={@report.inks} sounding={sound.sounding_note(@entry.id)}/>
+    <Staff tune={@entry.opening} inks={@report.inks} sounding={@playing.sounding}/>
     if not @report.slips.is_empty() { <p class="slips">{@report.slips.join(" ")}</p> }
     if player.current.instrument is not none or player.current.level is not none {
       <PlayableOffers offers={@entry.offers}/>

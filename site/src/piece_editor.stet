@@ -73,6 +73,7 @@ view PieceFields(edit piece: Draft<Details>, composers: [Text]) {
 view OpeningField(edit typed: Draft<Text>) {
   live words: List<Text> = @typed.text().words().list().map(word => Text(word))
   live tune = @words.filter_map(word => notation.read_note(word))
+  live playing = sound.playback(@tune)
   live unreadable = @words.first_where(word => notation.read_note(word) is none)
 
   fn append(note: Note) { @typed.set((@words + [notation.write_note(note)]).join(" ")) }
@@ -84,12 +85,12 @@ view OpeningField(edit typed: Draft<Text>) {
     <button type="button" class="end" disabled={@words.is_empty()} on.click={take_back()}>
       <Icon name={icons.delete}/>"Remove last note"
     </button>
-    <ListenButton tune_id="draft" title="these notes" tune={@tune}/>
+    <ListenButton playing={@playing} title="these notes"/>
   </div>
 
   // The staff comes second, so that the keys stay still as it grows.
   <Piano on.play={append(value)}/>
-  <Staff tune={@tune} sounding={sound.sounding_note("draft")}/>
+  <Staff tune={@tune} sounding={@playing.sounding}/>
   <div>
     <label>
       "Notes as text"

@@ -14,17 +14,18 @@ import ./stock_table { StockTable }
 
 view PieceScreen(id: Text) at "/pieces/{id}" in Layout {
   live entry = await Server.catalog.one(id)
+  live playing = sound.playback(@entry.opening)
   live me = await Server.account.me()
   live is_seller = @me?.is_seller == true
 
   <title>{@entry.title}</title>
   <header>
     <hgroup><h1>{@entry.title}</h1><p>{@entry.composer}</p></hgroup>
-    <ListenButton tune_id={id} title={@entry.title} tune={@entry.opening}/>
+    <ListenButton playing={@playing} title={@entry.title}/>
     if @is_seller { <SellerButtons entry={@entry}/> }
   </header>
   <div class="card">
-    <Staff tune={@entry.opening} sounding={sound.sounding_note(id)} is_large={true}/>
+    <Staff tune={@entry.opening} sounding={@playing.sounding} is_large={true}/>
   </div>
   if @is_seller {
     <StockTable piece_id={id}/>

@@ -1,6 +1,7 @@
 // Plays notes and tunes. Only one tune plays at a time.
 import browser
 import icons { Icon }
+import page
 import ../../share/notes { Note }
 
 const whole_note = 2s
@@ -8,43 +9,39 @@ const whole_note = 2s
 // A browser allows sound only after a click or a key press, so this is made for the first note.
 var audio: AudioContext? = none
 
-// The id of the tune that's playing, and which of its notes is sounding.
-var playing: (Text, Int)? = none
+var playing_id: Text? = none
 
-pub fn sounding_note(tune_id: Str) -> Int? {
-  if @playing is some((id, index)) and id == tune_id { index } else { none }
-}
+// A tune stops when another is started, or when the view that's playing it goes.
+pub helper playback(tune: [Note]) {
+  var id: Text = "{page.uuid()}"
+  var position = 0
+  pub live is_playing = @playing_id == @id
+  pub live sounding: Int? = if @is_playing { @position } else { none }
 
-pub view ListenButton(tune_id: Str, title: Str, tune: [Note]) {
-  live is_playing = sounding_note(tune_id) is not none
-  live verb = if @is_playing { "Stop" } else { "Listen" }
-
-  <button
-    type="button"
-    aria-label="{@verb}: {title}"
-    disabled={tune.is_empty()}
-    on.click={if @is_playing { stop() } else { play(tune_id, tune) }}
-  >
-    <Icon name={if @is_playing { icons.square } else { icons.play }}/>
-    {@verb}
-  </button>
-}
-
-action play(tune_id: Text, tune: List<Note>) {
-  restart if running
-
-  for index, note in tune {
-    @playing = (tune_id, index)
-    strike(note)
-    await sleep(duration(note))
+  pub fn toggle() {
+    @playing_id = if @is_playing { none } else { @id }
   }
 
-  @playing = none
+  task play {
+    run while @is_playing
+
+    for index, note in tune {
+      @position = index
+      strike(note)
+      await sleep(duration(note))
+    }
+
+    @playing_id = none
+  }
 }
 
-fn stop() {
-  play.stop()
-  @playing = none
+pub view ListenButton(playing: playback, title: Str) {
+  live verb = if playing.is_playing { "Stop" } else { "Listen" }
+
+  <button type="button" aria-label="{@verb}: {title}" on.click={playing.toggle()}>
+    <Icon name={if playing.is_playing { icons.square } else { icons.play }}/>
+    {@verb}
+  </button>
 }
 
 // The sound dies away as a piano's does, so that a repeated note is heard twice.
