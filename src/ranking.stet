@@ -10,6 +10,8 @@ pub data Match { position: Size, slips: Int, compared: Size }
 
 // The list is never cut short, since the right piece could be last among many that are as close.
 pub fn search(presses: [Step], openings: [Opening]) -> List<Match> {
+  claim every i in 1..result.size { result[i - 1].slips <= result[i].slips }
+
   rank(presses, openings.map(opening => contour.of(opening)))
 }
 

@@ -84,6 +84,13 @@ pub spec fn has_one_mistake(presses: [Step], meant: [Step], at: Size) -> Bool {
   is_wrong or is_missing or is_extra
 }
 
+// If that definition were too narrow, the proof below would promise less than the brief does.
+pub proof fn each_mistake_counts(start: [Step], end: [Step], press: Step, other: Step) {
+  claim has_one_mistake(start + [other] + end, start + [press] + end, start.size)
+  claim has_one_mistake(start + end, start + [press] + end, start.size)
+  claim has_one_mistake(start + [other] + end, start + end, start.size)
+}
+
 pub proof fn one_mistake_is_one_slip(presses: [Step], meant: [Step], at: Size, tune: [Step]) {
   require agree(meant, tune, 0, 0) and has_one_mistake(presses, meant, at)
   claim fewest(presses, tune, 0, 0) <= 1
