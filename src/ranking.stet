@@ -52,6 +52,7 @@ pub proof fn key_never_affects_rank(presses: [Step], openings: [Opening], moved:
   require every i in 0..openings.size { contour.is_transposed(openings[i], moved[i]) }
   claim search(presses, moved) == search(presses, openings)
 
+  // Each piece keeps its contour, and a search sees nothing else.
   prove every i in 0..openings.size { contour.of(moved[i]) == contour.of(openings[i]) } by {
     contour.ignores_key(openings[i], moved[i])
   }

@@ -23,16 +23,11 @@ pub fn count(presses: [Step], tune: [Step]) -> Int {
   // on.
   var costs = List.filled(tune.size + 1, 0)
   for i in reverse 0..presses.size {
-    invariant costs.size == tune.size + 1
     invariant every k in 0..=tune.size { costs[k] == fewest(presses, tune, i, k) }
 
     var after_pair = 0
     for j in reverse 0..tune.size {
-      invariant costs.size == tune.size + 1
       invariant after_pair == fewest(presses, tune, i + 1, j)
-      invariant every k in 0..=tune.size {
-        costs[k] == fewest(presses, tune, if k >= j { i } else { i + 1 }, k)
-      }
 
       if_paired = after_pair + (if presses[i] == tune[j] { 0 } else { 1 })
       after_pair = costs[j]
@@ -96,6 +91,8 @@ pub proof fn one_mistake_is_one_slip(presses: [Step], meant: [Step], at: Size, t
   claim fewest(presses, tune, 0, 0) <= 1
 
   right_start_is_free(presses, tune, 0, at)
+
+  // After a wrong press, a missing one or an extra one, the rest is free too.
   if agree(presses, tune, at + 1, at + 1) { no_mistake_is_no_slip(presses, tune, at + 1, at + 1) }
   if agree(presses, tune, at, at + 1) { no_mistake_is_no_slip(presses, tune, at, at + 1) }
   if agree(presses, tune, at + 1, at) { no_mistake_is_no_slip(presses, tune, at + 1, at) }
