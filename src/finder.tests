@@ -98,6 +98,7 @@ test "a visitor narrows the list with the buttons and the keys" with scenarios, 
     tab.type("I play", "violin")
     tab.type("My level", "easy")
     expect tab.texts(css(".suggested .name")) == ["Open Strings"]
+    expect tab.texts(css(".more")) == ["See all 6 editions", "See all 5 editions"]
     tab.click("Start over")
     expect tab.is_visible("18 pieces to choose from")
   })
@@ -114,6 +115,7 @@ test "a result says where the slip was, and colors that note" with scenarios, te
     expect tab.is_visible("You may have left out note 4.")
     tab.visit("/?tune=SUDSUSDD")
     expect tab.is_visible("You may have pressed once too often before note 4.")
+    expect tab.count(css(".ink-matched")) == 8 and tab.count(css(".ink-unreached")) == 6
     tab.visit("/?tune=DDDDDD")
     expect tab.has_text(css(".empty"), "Nothing on our shelves begins like that.")
   })

@@ -121,7 +121,8 @@ test "a visitor finds a tune, joins without losing it, and has a copy set aside"
 test "of two customers who both see the last copy, the slower is told that it's gone"
     with scenarios, test_tabs {
   play(() => {
-    address = "/pieces/{shop_with(1).piece_id}"
+    shop = shop_with(1)
+    address = "/pieces/{shop.piece_id}"
     (ann, bo) = (joined("ann").open_tab(address), joined("bo").open_tab(address))
     bo.set_network(:late_request(2s))
     bo.click("Set aside First Steps")
@@ -129,6 +130,8 @@ test "of two customers who both see the last copy, the slower is told that it's 
     expect becomes_true(5s, () => bo.is_visible("Sorry, the last copy has just gone."))
     expect ann.is_visible("Reserved") and not bo.is_visible("Reserved")
     expect bo.is_disabled("Set aside First Steps")
+    shop.change_to(first_steps, 3)
+    expect becomes_true(5s, () => bo.is_visible("2 available"))
   })
 }
 
