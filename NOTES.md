@@ -36,6 +36,9 @@ The brief leaves these open. Each says what the app does until the owner decides
 - One slip is always allowed. With 10 presses to compare it's two, with 15 three, and so on.
 - Of two pieces with as many slips, the one that more presses could be compared with comes first, and then the one that was entered first. Titles don't break ties, since a title can name a key.
 - Of two editions that suit a customer equally, the cheaper is suggested.
+- Nothing is suggested until a customer has chosen both an instrument and a level, or while they have an edition of that piece reserved. Those choices are kept on the device, and not with the account.
+- A copy counts as reserved as soon as it's asked for. A seller may mark it collected without first marking it ready.
+- The counter lists every open reservation, and the last 500 that ended.
 - A customer may have five open reservations, each for one copy of a different edition.
 - Collecting a copy takes it out of the stock. Canceling or putting it back frees it for others.
 - Removing a piece removes its editions. Past reservations keep the title, edition and price that they were made with.
