@@ -15,22 +15,31 @@ pub fn search(presses: [Step], openings: [Opening]) -> List<Match> {
   rank(presses, openings.map(opening => contour.of(opening)))
 }
 
+// These claims leave just one possible result.
 fn rank(presses: [Step], tunes: [List<Step>]) -> List<Match> {
   claim every found in result {
     found.position < tunes.size
       and found.slips == slips.fewest(presses, tunes[found.position], 0, 0)
+      and found.compared == min(presses.size, tunes[found.position].size)
   }
 
   claim every i in 0..tunes.size {
-    if slips.fewest(presses, tunes[i], 0, 0) <= 1 {
-      any found in result { found.position == i }
+    (any found in result { found.position == i }) == is_close_enough(presses, tunes[i])
+  }
+
+  claim every i in 0..result.size {
+    every j in i + 1..result.size {
+      result[i].position != result[j].position and comes_before(result[i], result[j])
     }
   }
 
-  claim every i in 1..result.size { result[i - 1].slips <= result[i].slips }
-
   var matches = List<Match>()
   for position, tune in tunes {
+    invariant every found in matches { found.position < position }
+    invariant every i in 0..matches.size {
+      every j in i + 1..matches.size { matches[i].position < matches[j].position }
+    }
+
     found = Match {
       position,
       slips: slips.count(presses, tune),
@@ -45,6 +54,19 @@ fn rank(presses: [Step], tunes: [List<Step>]) -> List<Match> {
 }
 
 fn slips_allowed(compared: Size) -> Int { max(1, compared / 5) }
+
+// One slip is always allowed, and more if there are five presses to compare for each.
+pub spec fn is_close_enough(presses: [Step], tune: [Step]) -> Bool {
+  slip_count = slips.fewest(presses, tune, 0, 0)
+  slip_count <= 1 or (5 * slip_count <= presses.size and 5 * slip_count <= tune.size)
+}
+
+// Fewer slips come first, then the piece that was checked further, and then the older.
+spec fn comes_before(a: Match, b: Match) -> Bool {
+  if a.slips != b.slips { return a.slips < b.slips }
+  if a.compared != b.compared { return a.compared > b.compared }
+  a.position < b.position
+}
 
 // Each piece may be moved to a key of its own.
 pub proof fn key_never_affects_rank(presses: [Step], openings: [Opening], moved: [Opening]) {

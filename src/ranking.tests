@@ -17,6 +17,11 @@ test "a second slip is only allowed from ten presses on" {
   expect order("UDUUUDUUUU", ["UUUUUUUUUUUU"]) == [0]
 }
 
+test "a third slip is only allowed from fifteen presses on" {
+  expect order("UDUUUDUUUDUUUU", ["U".repeat(20)]).is_empty()
+  expect order("UDUUUDUUUDUUUUU", ["U".repeat(20)]) == [0]
+}
+
 test "pressing on past a short opening earns it no more slips" {
   expect order("UDUUUDUUUUUUUUU", ["UUUUUUU"]).is_empty()
 }
