@@ -2,7 +2,7 @@
 import fields
 import ../share/editions { Instrument, Offer }
 import ../share/notes { Note }
-import ./state { State }
+import ./state { Piece, State }
 
 // `instruments` names those that it has an edition for, and `available` counts the free copies of
 // them all.
@@ -36,6 +36,8 @@ pub data Entry {
 export query one(db: State, id: Text) -> Entry by anyone { entry_for(db, id) }
 
 pub fn entry_for(db: State, id: Str) -> Entry {
+  claim if db.pieces.row(id) is some(saved) { succeeds and shows(result, (id, saved)) } else { fails }
+
   piece = db.piece(id)
   Entry {
     id,
@@ -44,6 +46,11 @@ pub fn entry_for(db: State, id: Str) -> Entry {
     opening: piece.opening,
     offers: offers_for(db, id),
   }
+}
+
+pub spec fn shows(entry: Entry, row: (Text, Piece)) -> Bool {
+  (id, piece) = row
+  entry.id == id and entry.title == piece.title and entry.composer == piece.composer and entry.opening == piece.opening
 }
 
 fn offers_for(db: State, piece_id: Str) -> List<Offer> {

@@ -1,9 +1,10 @@
 // Searching the catalog by a tune's ups and downs.
-import ../share/contour
-import ./catalog { Entry }
-import ./ranking
+import ../share/contour { Step }
+import ../share/notes { Opening }
+import ./catalog { Entry, shows }
+import ./ranking { Match }
 import ./slips { Mark }
-import ./state { State }
+import ./state { Piece, State }
 
 pub data Found { entry: Entry, rank: Int, marks: List<Mark> }
 
@@ -14,6 +15,8 @@ const page_size = 6
 
 // `presses` is written as it is in the address. A page that's past the end gives the last one.
 export query search(db: State, presses: Text, page: Int) -> Results by anyone {
+  claim succeeds and is_page(result, page, db.pieces.entries(), contour.read(presses))
+
   steps = contour.read(presses)
   pieces = db.pieces.all().to_list()
   matches = ranking.search(steps, pieces.map(((_, piece)) => piece.opening))
@@ -34,4 +37,139 @@ export query search(db: State, presses: Text, page: Int) -> Results by anyone {
   }
 
   results
+}
+
+// ## What a page has to hold
+
+// Whether `results` is the right answer to someone who asks for page `asked`.
+spec fn is_page(results: Results, asked: Int, pieces: [(Text, Piece)], presses: [Step]) -> Bool {
+  matches = ranking.search(presses, openings(pieces))
+  skipped = (results.page - 1) * page_size
+  results.total == matches.size
+    and results.page_count == max(1, (matches.size + page_size - 1) / page_size)
+    and results.page == min(max(asked, 1), results.page_count)
+    and results.found.size == min(page_size, matches.size - skipped)
+    and every i, found in results.found {
+      found.rank == skipped + i + 1 and shows(found.entry, pieces[matches[skipped + i].position])
+    }
+}
+
+spec fn openings(pieces: [(Text, Piece)]) -> [Opening] { pieces.map(((_, piece)) => piece.opening) }
+
+// Whether these are the answers to someone who asks for each page in turn.
+spec fn are_all_pages(pages: [Results], pieces: [(Text, Piece)], presses: [Step]) -> Bool {
+  pages.size >= 1
+    and pages.size == pages[0].page_count
+    and every i, page in pages { is_page(page, i + 1, pieces, presses) }
+}
+
+// ## What follows for a customer
+
+pub proof fn every_close_piece_is_on_a_page(
+  pieces: [(Text, Piece)],
+  presses: [Step],
+  pages: [Results],
+  position: Size,
+) {
+  require position < pieces.size and are_all_pages(pages, pieces, presses)
+  require ranking.is_close_enough(presses, contour.of(pieces[position].1.opening))
+  claim any page in pages {
+    any found in page.found { shows(found.entry, pieces[position]) }
+  }
+
+  matches = ranking.search(presses, openings(pieces))
+  prove any it in matches { it.position == position }
+  index = matches.find_where(it => it.position == position) else return
+  prove shows(pages[index / page_size].found[index % page_size].entry, pieces[position])
+}
+
+// `meant` is what a customer with a perfect ear would press for the piece at `right`.
+pub proof fn one_mistake_leaves_the_piece_on_a_page(
+  pieces: [(Text, Piece)],
+  presses: [Step],
+  meant: [Step],
+  at: Size,
+  pages: [Results],
+  right: Size,
+) {
+  require right < pieces.size and are_all_pages(pages, pieces, presses)
+  require slips.agree(meant, contour.of(pieces[right].1.opening), 0, 0)
+  require presses == meant or slips.has_one_mistake(presses, meant, at)
+  claim any page in pages {
+    any found in page.found { shows(found.entry, pieces[right]) }
+  }
+
+  ranking.one_mistake_never_drops_the_piece(presses, meant, at, openings(pieces), right)
+  every_close_piece_is_on_a_page(pieces, presses, pages, right)
+}
+
+pub proof fn only_close_pieces_are_on_a_page(
+  pieces: [(Text, Piece)],
+  presses: [Step],
+  page: Results,
+) {
+  require is_page(page, page.page, pieces, presses)
+  claim every found in page.found {
+    ranking.is_close_enough(presses, contour.of(found.entry.opening))
+  }
+}
+
+spec fn has_unique_ids(pieces: [(Text, Piece)]) -> Bool {
+  every i in 0..pieces.size {
+    every j in 0..i { pieces[i].0 != pieces[j].0 }
+  }
+}
+
+pub proof fn saved_ids_are_unique(db: State) { claim has_unique_ids(db.pieces.entries()) }
+
+pub proof fn no_piece_is_listed_twice(
+  pieces: [(Text, Piece)],
+  presses: [Step],
+  one: Results,
+  i: Size,
+  other: Results,
+  j: Size,
+) {
+  require has_unique_ids(pieces)
+  require is_page(one, one.page, pieces, presses) and i < one.found.size
+  require is_page(other, other.page, pieces, presses) and j < other.found.size
+  claim if one.found[i].entry.id == other.found[j].entry.id { one.page == other.page and i == j }
+}
+
+pub proof fn a_closer_piece_is_never_listed_later(
+  pieces: [(Text, Piece)],
+  presses: [Step],
+  one: Results,
+  i: Size,
+  later: Results,
+  j: Size,
+) {
+  require is_page(one, one.page, pieces, presses) and i < one.found.size
+  require is_page(later, later.page, pieces, presses) and j < later.found.size
+  require one.page < later.page or (one.page == later.page and i < j)
+  claim slips.fewest(presses, contour.of(one.found[i].entry.opening), 0, 0)
+    <= slips.fewest(presses, contour.of(later.found[j].entry.opening), 0, 0)
+}
+
+// The titles may change too, since a title can name its key.
+pub proof fn key_never_affects_a_page(
+  pieces: [(Text, Piece)],
+  moved: [(Text, Piece)],
+  presses: [Step],
+  asked: Int,
+  was: Results,
+  now: Results,
+) {
+  require moved.size == pieces.size
+  require every i in 0..pieces.size {
+    moved[i].0 == pieces[i].0 and contour.is_transposed(pieces[i].1.opening, moved[i].1.opening)
+  }
+
+  require is_page(was, asked, pieces, presses) and is_page(now, asked, moved, presses)
+  claim now.total == was.total and now.found.size == was.found.size
+  claim every i, found in now.found {
+    found.rank == was.found[i].rank and found.entry.id == was.found[i].entry.id
+  }
+
+  ranking.key_never_affects_rank(presses, openings(pieces), openings(moved))
 }

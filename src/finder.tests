@@ -60,6 +60,17 @@ test "the right piece isn't crowded out by pages of closer ones" with scenarios 
   })
 }
 
+test "a page holds six pieces, and only an empty search has an empty page" with scenarios {
+  (count, sizes) = each((0, "0"), (6, "6"), (7, "6 1"), (12, "6 6"))
+  play(() => {
+    seller = signed_in("admin")
+    for _ in 0..count { _ = seller.send(Server.pieces.add(ode)) }
+    page_count = seller.send(Server.finder.search("SUU", 1)).page_count
+    pages = List.filled_by(page_count, i => seller.send(Server.finder.search("SUU", i + 1)))
+    expect pages.map(page => "{page.found.size}").join(" ") == sizes
+  })
+}
+
 test "rewriting a piece in another key doesn't move it, even if its title names the key"
     with scenarios {
   play(() => {
