@@ -50,7 +50,9 @@ spec fn is_page(results: Results, asked: Int, pieces: [(Text, Piece)], presses: 
     and results.page == min(max(asked, 1), results.page_count)
     and results.found.size == min(page_size, matches.size - skipped)
     and every i, found in results.found {
-      found.rank == skipped + i + 1 and shows(found.entry, pieces[matches[skipped + i].position])
+      found.rank == skipped + i + 1
+        and shows(found.entry, pieces[matches[skipped + i].position])
+        and slips.explains(found.marks, presses, contour.of(found.entry.opening))
     }
 }
 

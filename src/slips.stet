@@ -43,8 +43,15 @@ pub type Mark = right | wrong | missing | extra
 
 // Says where the slips were, in order. If there's a choice, it trusts the earlier presses.
 pub fn explain(presses: [Step], tune: [Step]) -> List<Mark> {
+  claim explains(result, presses, tune)
+
   var marks = List<Mark>(), i = 0, j = 0
   while i < presses.size and j < tune.size {
+    invariant i == presses_in(marks) and j == steps_in(marks)
+    invariant i <= presses.size and j <= tune.size
+    invariant marks.count(it => it is not :right) + fewest(presses[i..], tune[j..], 0, 0)
+      == fewest(presses, tune, 0, 0)
+
     mark = first_mark(presses[i..], tune[j..])
     marks.push(mark)
     if mark is not :missing { i += 1 }
@@ -54,11 +61,64 @@ pub fn explain(presses: [Step], tune: [Step]) -> List<Mark> {
   marks
 }
 
+// Whether the marks follow the presses and the tune until one runs out, call a press right just
+// when it matches, and have no more slips than are needed.
+pub spec fn explains(marks: [Mark], presses: [Step], tune: [Step]) -> Bool {
+  marks.count(mark => mark is not :right) == fewest(presses, tune, 0, 0)
+    and (presses_in(marks) == presses.size or steps_in(marks) == tune.size)
+    and every k, mark in marks {
+      (i, j) = (presses_in(marks[..k]), steps_in(marks[..k]))
+      i < presses.size and j < tune.size and (mark is :right) == (presses[i] == tune[j])
+    }
+}
+
+// How many presses these marks account for, and how many of the tune's steps.
+spec fn presses_in(marks: [Mark]) -> Int { marks.count(mark => mark is not :missing) }
+spec fn steps_in(marks: [Mark]) -> Int { marks.count(mark => mark is not :extra) }
+
 fn first_mark(presses: [Step], tune: [Step]) -> Mark {
+  claim fewest(presses, tune, 0, 0) == match result {
+    :right => fewest(presses[1..], tune[1..], 0, 0)
+    :wrong => fewest(presses[1..], tune[1..], 0, 0) + 1
+    :missing => fewest(presses, tune[1..], 0, 0) + 1
+    :extra => fewest(presses[1..], tune, 0, 0) + 1
+  }
+
+  proof only_the_rest_matters(presses, tune, 1, 1, 0, 0)
+  proof only_the_rest_matters(presses, tune, 0, 1, 0, 0)
+  proof only_the_rest_matters(presses, tune, 1, 0, 0, 0)
+  proof skipping_adds_one_slip_at_most(presses, tune, 1, 0)
+  proof skipping_adds_one_slip_at_most(presses, tune, 0, 1)
   if presses[0] == tune[0] { return :right }
   later_slips = count(presses, tune) - 1
   if count(presses[1..], tune[1..]) == later_slips { return :wrong }
   if count(presses, tune[1..]) == later_slips { :missing } else { :extra }
+}
+
+proof fn only_the_rest_matters(presses: [Step], tune: [Step], i: Size, j: Size, a: Size, b: Size) {
+  claim if i <= presses.size and j <= tune.size {
+    fewest(presses[i..], tune[j..], a, b) == fewest(presses, tune, i + a, j + b)
+  }
+
+  decreases presses.size + tune.size - a - b
+
+  if i + a < presses.size and j + b < tune.size {
+    only_the_rest_matters(presses, tune, i, j, a + 1, b + 1)
+    only_the_rest_matters(presses, tune, i, j, a + 1, b)
+    only_the_rest_matters(presses, tune, i, j, a, b + 1)
+  }
+}
+
+// This is why a press that matches can always be taken as right.
+proof fn skipping_adds_one_slip_at_most(presses: [Step], tune: [Step], i: Size, j: Size) {
+  claim fewest(presses, tune, i + 1, j) <= fewest(presses, tune, i, j) + 1
+  claim fewest(presses, tune, i, j + 1) <= fewest(presses, tune, i, j) + 1
+  decreases presses.size + tune.size - i - j
+
+  if i < presses.size and j < tune.size {
+    skipping_adds_one_slip_at_most(presses, tune, i + 1, j)
+    skipping_adds_one_slip_at_most(presses, tune, i, j + 1)
+  }
 }
 
 // ## One mistake counts as one slip at most
