@@ -39,18 +39,43 @@ pub proof fn ignores_key(tune: [Note], moved: [Note]) {
 pub const max_presses = 60
 
 // Writes presses as they're kept in the address, such as "SUUD".
-pub fn write(presses: [Step]) -> Text { presses.map(step => "{step.letter}").join("") }
+pub fn write(presses: [Step]) -> Text {
+  claim result.bytes == presses.map(byte_for)
+
+  presses.map(step => "{step.letter}").join("")
+}
 
 // An address may have been typed by hand, so this skips what isn't a press, and any that are over
 // the limit.
 pub fn read(text: Str) -> List<Step> {
   claim result.size <= max_presses
+  claim if is_written(text) { result.map(byte_for) == text.bytes }
 
   var presses = List<Step>()
-  for letter in text.upper_ascii().chars {
+  for at, byte in text.upper_ascii().bytes {
+    invariant if is_written(text) { presses.map(byte_for) == text.bytes[..at] }
+
     if presses.size == max_presses { break }
-    if Step.all.first_where(it => it.letter == letter) is some(step) { presses.push(step) }
+    if Step.all.first_where(it => it.letter == Char(byte)) is some(step) { presses.push(step) }
   }
 
   presses
+}
+
+spec fn byte_for(step: Step) -> u8 {
+  match step {
+    :up => 'U'
+    :same => 'S'
+    :down => 'D'
+  }
+}
+
+// Whether the page could have written this.
+spec fn is_written(text: Str) -> Bool {
+  text.size <= max_presses and text.bytes.all(it => it is 'U' | 'S' | 'D')
+}
+
+pub proof fn reads_back(presses: [Step]) {
+  require presses.size <= max_presses
+  claim read(write(presses)) == presses
 }
