@@ -15,6 +15,18 @@ test "a note is read back as it was written" (note: Note) {
   expect read_note(write_note(note)) == note
 }
 
+// The proofs about keys take each note's pitch on trust, so this tries every note that there is.
+test "each note has the pitch of its key on a piano" {
+  white_keys = "C.D.EF.G.A.B"
+  for octave in 1..=7 {
+    for letter in ["A", "B", "C", "D", "E", "F", "G"] {
+      natural = 60 + 12 * (octave - 4) + (try white_keys.find_bytes(letter))
+      pitches = ["b", "", "#"].map(mark => read_note("{letter}{mark}{octave}")?.pitch())
+      expect pitches == [some(natural - 1), some(natural), some(natural + 1)]
+    }
+  }
+}
+
 test "an opening is tidied when it's written again" {
   expect write(read_opening(" c4 d4/4\ne♭4/8.  f4 g4/2 a4 b4/16 c5/1 "))
     == "C4 D4 Eb4/8. F4 G4/2 A4 B4/16 C5/1"
