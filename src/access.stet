@@ -51,6 +51,13 @@ pub fn State.last_ended(self, _: Staff, count: Size) -> List<(Text, Reservation)
   @reservations.all_by(it => it.ended).reversed().limit(count).to_list()
 }
 
+// Only claims can call these two, so they show a row to nobody.
+pub spec fn State.saved_reservation(self, id: Str) -> Reservation? { @reservations.row(id) }
+
+pub spec fn State.keeps_other_reservations(self, was: State, id: Str) -> Bool {
+  @reservations.differs_only_at(was.reservations, id)
+}
+
 // `State.rules` says who may make each change.
 pub fn State.add_reservation(edit self, id: Str, take row: Reservation) {
   @reservations.insert(id, row)

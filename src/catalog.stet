@@ -36,7 +36,11 @@ pub data Entry {
 export query one(db: State, id: Text) -> Entry by anyone { entry_for(db, id) }
 
 pub fn entry_for(db: State, id: Str) -> Entry {
-  claim if db.pieces.row(id) is some(saved) { succeeds and shows(result, (id, saved)) } else { fails }
+  claim if db.pieces.row(id) is some(saved) {
+    succeeds and shows(result, (id, saved))
+  } else {
+    fails
+  }
 
   piece = db.piece(id)
   Entry {
@@ -50,7 +54,10 @@ pub fn entry_for(db: State, id: Str) -> Entry {
 
 pub spec fn shows(entry: Entry, row: (Text, Piece)) -> Bool {
   (id, piece) = row
-  entry.id == id and entry.title == piece.title and entry.composer == piece.composer and entry.opening == piece.opening
+  entry.id == id
+    and entry.title == piece.title
+    and entry.composer == piece.composer
+    and entry.opening == piece.opening
 }
 
 fn offers_for(db: State, piece_id: Str) -> List<Offer> {

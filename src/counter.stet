@@ -4,7 +4,8 @@ import fields
 import server/backend { Now, Staff, Tx, User }
 import ../share/status { Status }
 import ./account
-import ./reservations
+import ./reservations { can_advance, has_advanced }
+import ./roles { Role }
 import ./state { database, Reservation, State, Terms }
 
 const time_to_collect = 14 * 24h
@@ -44,14 +45,24 @@ fn ticket(id: Str, reservation: Reservation, now: Moment) -> Ticket {
   }
 }
 
+// The server only gives a Staff to a seller, but a proof doesn't know that, so these claims ask.
 export mutation mark_ready(staff: Staff, edit db: State, edit tx: Tx, id: Text) {
+  claim if staff.role >= Role.seller.rank() { succeeds == can_advance(old db, id, :ready) }
+  claim if succeeds { has_advanced(old db, db, id, :ready, tx.now) }
+
   reservations.advance(edit db, User.of_staff(staff), id, :ready, tx.now)
 }
 
 export mutation mark_collected(staff: Staff, edit db: State, edit tx: Tx, id: Text) {
+  claim if staff.role >= Role.seller.rank() { succeeds == can_advance(old db, id, :collected) }
+  claim if succeeds { has_advanced(old db, db, id, :collected, tx.now) }
+
   reservations.advance(edit db, User.of_staff(staff), id, :collected, tx.now)
 }
 
 export mutation put_back(staff: Staff, edit db: State, edit tx: Tx, id: Text) {
+  claim if staff.role >= Role.seller.rank() { succeeds == can_advance(old db, id, :put_back) }
+  claim if succeeds { has_advanced(old db, db, id, :put_back, tx.now) }
+
   reservations.advance(edit db, User.of_staff(staff), id, :put_back, tx.now)
 }

@@ -3,6 +3,7 @@ import calls { Seen }
 import server/backend { Tx, User }
 import ../share/editions { Description }
 import ../share/status { Status }
+import ./roles { Role }
 import ./state { Edition, Reservation, State, Terms }
 
 // So that nobody can tie up the whole shop.
@@ -79,6 +80,13 @@ fn hold_copy(edit db: State, edition_id: Text) {
 }
 
 export mutation cancel(user: User, edit db: State, edit tx: Tx, id: Text) {
+  spec is_theirs = (old db).saved_reservation(id)?.customer_id == user.id
+  claim if user.id == tx.user_id {
+    succeeds == (is_theirs and can_advance(old db, id, :canceled))
+  }
+
+  claim if succeeds { has_advanced(old db, db, id, :canceled, tx.now) }
+
   if db.reservation(user, id).customer_id != tx.user_id {
     fail calls.forbidden("Only the customer can cancel. Put the copy back instead.")
   }
@@ -88,6 +96,13 @@ export mutation cancel(user: User, edit db: State, edit tx: Tx, id: Text) {
 
 // Gives a reservation its next status, and keeps its edition's counts in step.
 pub fn advance(edit db: State, user: User, id: Str, status: Status, now: Moment) {
+  proved require status is not :asked
+  claim succeeds
+    == ((old db).saved_reservation(id) is some(found)
+      and (found.customer_id == user.id or user.role >= Role.seller.rank())
+      and can_advance(old db, id, status))
+  claim if succeeds { has_advanced(old db, db, id, status, now) }
+
   saved = db.reservation(user, id)
   if not saved.status.is_open() or saved.status == status {
     fail calls.invalid(too_late(saved.status))
@@ -103,6 +118,41 @@ pub fn advance(edit db: State, user: User, id: Str, status: Status, now: Moment)
     copies,
     reserved: edition.reserved - 1,
   })
+}
+
+pub spec fn can_advance(db: State, id: Str, status: Status) -> Bool {
+  reservation = db.saved_reservation(id) else return false
+  reservation.status is :asked or (reservation.status is :ready and status is not :ready)
+}
+
+// Whether the reservation has its new status and its edition has the right counts, while every
+// other reservation and edition is as it was.
+pub spec fn has_advanced(
+  before: State,
+  after: State,
+  id: Str,
+  status: Status,
+  now: Moment,
+) -> Bool {
+  reservation = before.saved_reservation(id) else return false
+  edition_id = reservation.terms.edition_id
+  after.saved_reservation(id) == Reservation { ..reservation, status, since: now }
+    and after.keeps_other_reservations(before, id)
+    and match status {
+      :asked | :ready => identical(after.editions, before.editions)
+      :collected => moves_counts(before, after, edition_id, copies: -1, reserved: -1)
+      :canceled | :put_back => moves_counts(before, after, edition_id, copies: 0, reserved: -1)
+    }
+}
+
+// Whether the only change to the editions is that this one's counts have gone up by so much.
+spec fn moves_counts(before: State, after: State, id: Str, copies: Int, reserved: Int) -> Bool {
+  (some(was), some(now)) = (before.editions.row(id), after.editions.row(id)) else return false
+  now.copies == was.copies + copies
+    and now.reserved == was.reserved + reserved
+    and now.piece_id == was.piece_id
+    and now.description == was.description
+    and after.editions.differs_only_at(before.editions, id)
 }
 
 table too_late(status: Status) -> Str {

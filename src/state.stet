@@ -118,6 +118,20 @@ pub State is saved_state.Stored {
       reservations.all_changes(before.reservations, (_, was, now) => moves_forward(was, now))
     kept_order = tx.keeps_rule("a reservation keeps its terms, and only moves forward", is_in_order)
     proved require kept_order
+
+    // A seller may recount her shelves, but not in a change that makes or moves a reservation.
+    follows_collecting = reservations.all_changes(before.reservations, (_, _, _) => false)
+      or reservations.totals_match(
+        before.reservations,
+        key: reservation => reservation.terms.edition_id,
+        amount: reservation => if reservation.status is :collected { -1 } else { 0 },
+        totals: editions,
+        totals_before: before.editions,
+        total: edition => edition.copies,
+      )
+    kept_stock =
+      tx.keeps_rule("a reserved copy leaves the stock just when it's collected", follows_collecting)
+    proved require kept_stock
   }
 
   // These run after every change too, and on all the rows when a new release starts.

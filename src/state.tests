@@ -42,10 +42,10 @@ fn small_shop() -> State {
 }
 
 // Returns the name of the rule that `user_id` would break by making this edit to the small shop.
-// Sue is its seller, and everyone else is a customer.
-fn broken_rule(user_id: Str, make_edit: fn(edit State)) -> Text? {
+// It has one seller, and everyone else is a customer.
+fn broken_rule(user_id: Str, seller_id: Str = "sue", make_edit: fn(edit State)) -> Text? {
   before = small_shop()
-  role = if user_id == "sue" { Role.seller } else { Role.customer }
+  role = if user_id == seller_id { Role.seller } else { Role.customer }
   var after = copy before, tx = saved_state.fake_tx(user_id, Moment.epoch(), role.rank())
   make_edit(edit after)
   saved_state.run_rules(before, after, edit tx)
@@ -77,11 +77,17 @@ test "every edition is of a piece in the catalog" {
   })) == rule
 }
 
-// Saves a reservation, along with the count of reserved copies.
-fn broken_by_saving(user_id: Str, id: Str, saved: Reservation, reserved: Copies) -> Text? {
+// Saves a reservation, along with its edition's counts.
+fn broken_by_saving(
+  user_id: Str,
+  id: Str,
+  saved: Reservation,
+  reserved: Copies,
+  copies: Copies = 1,
+) -> Text? {
   broken_rule(user_id, shop => {
     shop.reservations.put(id, saved)
-    shop.editions.put("urtext", urtext(1, reserved))
+    shop.editions.put("urtext", urtext(copies, reserved))
   })
 }
 
@@ -95,7 +101,7 @@ test "every open reservation has a copy of its own" {
 test "a customer asks and cancels, and a seller does the rest" {
   rule = "a customer asks and cancels, and a seller does the rest"
   expect broken_by_saving("ann", "open", reservation("ann", :canceled), 0) is none
-  expect broken_by_saving("sue", "open", reservation("ann", :collected), 0) is none
+  expect broken_by_saving("sue", "open", reservation("ann", :collected), 0, copies: 0) is none
   expect broken_by_saving("bo", "open", reservation("ann", :canceled), 0) == rule
   expect broken_by_saving("ann", "open", reservation("ann", each(:ready, :collected, :put_back)), 0)
     == rule
@@ -108,4 +114,28 @@ test "a reservation keeps its terms, and only moves forward" {
   expect broken_by_saving("sue", "new", reservation("ann", :collected), 1) == rule
   expect broken_by_saving("sue", "open", reservation("ann", :ready, price: 90.00), 1) == rule
   expect broken_by_saving("sue", "open", reservation("bo", :ready), 1) == rule
+}
+
+test "a reserved copy leaves the stock just when it's collected" {
+  rule = "a reserved copy leaves the stock just when it's collected"
+  (collected, put_back) = (reservation("ann", :collected), reservation("ann", :put_back))
+  expect broken_by_saving("sue", "open", collected, 0, copies: 0) is none
+  expect broken_by_saving("sue", "open", collected, 0, copies: 1) == rule
+  expect broken_by_saving("sue", "open", put_back, 0, copies: 1) is none
+  expect broken_by_saving("sue", "open", put_back, 0, copies: each(0, 2)) == rule
+  expect broken_by_saving("sue", "open", reservation("ann", :ready), 1, copies: 2) == rule
+  expect broken_rule("sue", shop => shop.editions.put("urtext", urtext(5, reserved: 1))) is none
+}
+
+test "a seller's own reserving and canceling leave the stock alone too" {
+  rule = "a reserved copy leaves the stock just when it's collected"
+  expect broken_by_saving("sue", "new", reservation("sue", :asked), 2, copies: 2) == rule
+
+  copies: Copies = each(0, 1, 2)
+  broken = broken_rule("ann", seller_id: "ann", shop => {
+    shop.reservations.put("open", reservation("ann", :canceled))
+    shop.editions.put("urtext", urtext(copies))
+  })
+
+  expect if copies == 1 { broken is none } else { broken == rule }
 }
