@@ -119,6 +119,15 @@ pub State is saved_state.Stored {
     kept_order = tx.keeps_rule("a reservation keeps its terms, and only moves forward", is_in_order)
     proved require kept_order
 
+    has_current_terms = reservations.all_new_values(
+      before.reservations,
+      reservation => reservation.terms,
+      terms => before.is_offering(terms),
+    )
+    kept_terms =
+      tx.keeps_rule("a new reservation has the terms that were on offer", has_current_terms)
+    proved require kept_terms
+
     // A seller may recount her shelves, but not in a change that makes or moves a reservation.
     follows_collecting = reservations.all_changes(before.reservations, (_, _, _) => false)
       or reservations.totals_match(
@@ -167,6 +176,14 @@ pub State is saved_state.Stored {
 fn changes_only_reserved(was: Edition?, now: Edition?) -> Bool {
   (some(a), some(b)) = (was, now) else return false
   a.piece_id == b.piece_id and a.description == b.description and a.copies == b.copies
+}
+
+fn State.is_offering(self, terms: Terms) -> Bool {
+  edition = @editions.get(terms.edition_id) else return false
+  piece = @pieces.get(edition.piece_id) else return false
+  terms.piece_id == edition.piece_id
+    and terms.title == piece.title
+    and terms.description == edition.description
 }
 
 // `was` is none for a row that's being added, and `now` for one that's being removed.

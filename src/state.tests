@@ -31,11 +31,11 @@ fn reservation(customer_id: Str, status: Status, price: Money = 9.00) -> Reserva
   Reservation { customer_id, terms, status, since: Moment.epoch() }
 }
 
-// Ann has reserved the only copy, after canceling once.
-fn small_shop() -> State {
+// Ann has reserved a copy, after canceling once.
+fn small_shop(copies: Copies) -> State {
   var shop = State {}
   shop.pieces.insert("drone", drone())
-  shop.editions.insert("urtext", urtext(1, reserved: 1))
+  shop.editions.insert("urtext", urtext(copies, reserved: 1))
   shop.reservations.insert("ended", reservation("ann", :canceled))
   shop.reservations.insert("open", reservation("ann", :asked))
   shop
@@ -43,8 +43,13 @@ fn small_shop() -> State {
 
 // Returns the name of the rule that `user_id` would break by making this edit to the small shop.
 // It has one seller, and everyone else is a customer.
-fn broken_rule(user_id: Str, seller_id: Str = "sue", make_edit: fn(edit State)) -> Text? {
-  before = small_shop()
+fn broken_rule(
+  user_id: Str,
+  seller_id: Str = "sue",
+  copies: Copies = 1,
+  make_edit: fn(edit State),
+) -> Text? {
+  before = small_shop(copies)
   role = if user_id == seller_id { Role.seller } else { Role.customer }
   var after = copy before, tx = saved_state.fake_tx(user_id, Moment.epoch(), role.rank())
   make_edit(edit after)
@@ -138,4 +143,32 @@ test "a seller's own reserving and canceling leave the stock alone too" {
   })
 
   expect if copies == 1 { broken is none } else { broken == rule }
+}
+
+// The shop has a second copy, and Sue asks for it.
+fn broken_by_asking(terms: Terms, edition: Edition) -> Text? {
+  broken_rule("sue", copies: 2, shop => {
+    shop.reservations.put("new", Reservation { ..reservation("sue", :asked), terms })
+    shop.editions.put("urtext", edition)
+  })
+}
+
+test "a new reservation has the terms that were on offer" {
+  rule = "a new reservation has the terms that were on offer"
+  terms = reservation("sue", :asked).terms
+  expect broken_by_asking(terms, urtext(2, reserved: 2)) is none
+
+  cheaper = Description { ..terms.description, price: 0.01 }
+  other_terms = each(
+    Terms { ..terms, edition_id: "gone" },
+    Terms { ..terms, piece_id: "air" },
+    Terms { ..terms, title: "Air" },
+    Terms { ..terms, description: cheaper },
+    Terms { ..terms, description: Description { ..terms.description, level: :expert } },
+  )
+  expect broken_by_asking(other_terms, urtext(2, reserved: 2)) == rule
+
+  // It doesn't help to change the edition to match.
+  repriced = Edition { ..urtext(2, reserved: 2), description: cheaper }
+  expect broken_by_asking(Terms { ..terms, description: cheaper }, repriced) == rule
 }
