@@ -38,8 +38,21 @@ pub fn State.reservation(self, user: User, id: Str) -> Reservation {
 // Gives each with its id, oldest first.
 pub fn State.own_reservations(self, user: User) -> List<(Text, Reservation)> {
   claim every row in result { row.1.customer_id == user.id }
+  claim result == @saved_for(user.id)
 
-  @reservations.all_with_key(it => it.customer, user.id).to_list()
+  rows = @reservations.all_with_key(it => it.customer, user.id).to_list()
+  prove rows.strictly_sorted((a, b) => a.0 < b.0)
+  prove @saved_for(user.id).strictly_sorted((a, b) => a.0 < b.0)
+  prove every row in rows {
+    any other in @saved_for(user.id) { identical(row, other) }
+  }
+
+  prove every row in @saved_for(user.id) {
+    any other in rows { identical(row, other) }
+  }
+
+  proof same_members_sorted(rows, @saved_for(user.id), (a, b) => a.0 < b.0)
+  rows
 }
 
 // Only a seller's request comes with a Staff, so nobody else can be given these two lists.
@@ -51,8 +64,12 @@ pub fn State.last_ended(self, _: Staff, count: Size) -> List<(Text, Reservation)
   @reservations.all_by(it => it.ended).reversed().limit(count).to_list()
 }
 
-// Only claims can call these two, so they show a row to nobody.
+// Only claims can call these, so they show a row to nobody.
 pub spec fn State.saved_reservation(self, id: Str) -> Reservation? { @reservations.row(id) }
+
+pub spec fn State.saved_for(self, customer_id: Str) -> [(Text, Reservation)] {
+  @reservations.entries().filter(((_, it)) => it.customer_id == customer_id)
+}
 
 pub spec fn State.keeps_other_reservations(self, was: State, id: Str) -> Bool {
   @reservations.differs_only_at(was.reservations, id)

@@ -39,6 +39,21 @@ export mutation reserve(
   edition_id: Text,
   seen: Seen<Description>,
 ) -> Text {
+  claim succeeds == may_reserve(old db, user.id, edition_id, seen.value)
+  claim if succeeds {
+    db.saved_reservation(result) is some(made)
+      and made.customer_id == tx.user_id
+      and made.status is :asked
+      and made.terms.edition_id == edition_id
+      and made.terms.description == seen.value
+  }
+
+  claim if succeeds {
+    (old db).saved_reservation(result) is none and db.keeps_other_reservations(old db, result)
+  }
+
+  claim if succeeds { moves_counts(old db, db, edition_id, copies: 0, reserved: 1) }
+
   edition = db.edition(edition_id)
   seen.check_unchanged(edition.description)
   check_limits(editions_held(db, user), edition_id)
@@ -55,6 +70,16 @@ export mutation reserve(
   })
 
   id
+}
+
+spec fn may_reserve(db: State, customer_id: Str, edition_id: Str, seen: Description) -> Bool {
+  edition = db.editions.row(edition_id) else return false
+  open = db.saved_for(customer_id).filter(((_, it)) => it.status is :asked | :ready)
+  db.pieces.row(edition.piece_id) is not none
+    and edition.description == seen
+    and edition.reserved < edition.copies
+    and open.size < 5
+    and every row in open { row.1.terms.edition_id != edition_id }
 }
 
 fn check_limits(held: [Text], edition_id: Str) {
