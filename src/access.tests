@@ -1,11 +1,14 @@
 import server/access_test { Customer }
-import server/scenarios { anonymous }
+import server/scenarios { TestClient, anonymous, checkpoint }
 import server/two_worlds
-import ./account { joined, signed_in }
+import ./account { joined, mailed_code, signed_in }
 import ./main { play }
 import ./people { invited }
+import ./pieces { Details, ode }
 import ./reservations { reserving }
 import ./stock { shop_with }
+import ./sample
+import ./reset
 
 // This fails if a user can see or change what's another's, or use what's only for staff. It finds
 // each export by itself. If the app is meant to share something, list that here.
@@ -32,21 +35,43 @@ test "only staff can tell what a member's email address is" with scenarios {
       () => admin.post_call(Server.people.invite("Ann", "ann@example.com", :customer)),
       () => admin.post_call(Server.people.invite("Ann", "amy@example.com", :customer)),
     )
+
+    for outsider in [bo, anonymous()] { try_other_writes(outsider, "ann@example.com") }
   })
 }
 
-// Everyone sees the count go down, so the secret is who took the copy.
+// Everyone sees the count go down, so the secret is who took the copy. If it was the last one, an
+// outsider who asks for it is refused, and that mustn't tell them either.
 test "only a seller can tell who has reserved a copy" with scenarios {
   set_time_limit(5m)
+  copies = each(1, 2)
   two_worlds.run(play, worlds => {
-    (shop, ann, bo, cy) = (shop_with(2), joined("ann"), joined("bo"), joined("cy"))
+    (shop, ann, bo, cy) = (shop_with(copies), joined("ann"), joined("bo"), joined("cy"))
     _ = worlds.secretly_either(
       owner: shop.seller,
       outsiders: [cy, anonymous()],
       () => ann.post_call(reserving(shop.edition_id)),
       () => bo.post_call(reserving(shop.edition_id)),
     )
+
+    for outsider in [copy cy, anonymous()] { try_other_writes(outsider, "ann") }
+    expect (cy.post_call(reserving(shop.edition_id)).status() == 200) == (copies == 2)
   })
+}
+
+// two_worlds can't make up arguments for these, so a scene sends them with a guess at its secret.
+fn try_other_writes(outsider: TestClient, guess: Str) {
+  adding = outsider.post_call(Server.pieces.add(Details { ..ode, title: guess, composer: guess }))
+  loading = outsider.post_call(Server.sample.load())
+  me = outsider.send(Server.account.me())
+  refusal = if me is none { 401 } else { 403 }
+  expect adding.status() == refusal and loading.status() == refusal
+
+  // The link is for a second account, since using it would sign them out of their first.
+  (alias, since) = ("second-{me?.name else "visitor"}", checkpoint())
+  signed_in("admin").send(Server.people.invite(alias, "{alias}@example.com", :customer))
+  expect outsider.send(Server.reset.set_password(guess, "a-password")) fails _
+  outsider.send(Server.reset.set_password(mailed_code(alias, since), "a-password"))
 }
 
 // List what a lower role may use after `except`, so that a route that's added later is refused too.
