@@ -4,7 +4,7 @@ import ../share/editions { Description }
 import ./account { signed_in }
 import ./main { play }
 import ./pieces { Details, ode }
-import ./stock { shop_with }
+import ./stock { Shop, shop_with }
 
 test "a new shop's catalog says that it's empty" with scenarios, test_tabs {
   set_time_limit(120s)
@@ -60,20 +60,24 @@ test "listening lights each note in turn, until it's stopped or left" with scena
   })
 }
 
+fn shop_with_six_editions() -> Shop {
+  shop = shop_with(3)
+  _ = shop.add_edition(Description { name: "Dear", level: :easy, price: 9.00 }, 2)
+  _ = shop.add_edition(Description { name: "Cheap", level: :easy, price: 6.25 }, 1)
+  _ = shop.add_edition(Description { name: "Sold Out", level: :intermediate, price: 7.00 }, 0)
+  _ = shop.add_edition(Description { name: "Hard", level: :advanced, price: 1.00 }, 4)
+  _ = shop.add_edition(
+    Description { name: "Bowed", instrument: :violin, level: :intermediate, price: 2.00 },
+    4,
+  )
+
+  shop
+}
+
 test "a player is shown the editions at their level, and the best one in stock is suggested"
     with scenarios, test_tabs {
   play(() => {
-    shop = shop_with(3)
-    _ = shop.add_edition(Description { name: "Dear", level: :easy, price: 9.00 }, 2)
-    _ = shop.add_edition(Description { name: "Cheap", level: :easy, price: 6.25 }, 1)
-    _ = shop.add_edition(Description { name: "Sold Out", level: :intermediate, price: 7.00 }, 0)
-    _ = shop.add_edition(Description { name: "Hard", level: :advanced, price: 1.00 }, 4)
-    _ = shop.add_edition(
-      Description { name: "Bowed", instrument: :violin, level: :intermediate, price: 2.00 },
-      4,
-    )
-
-    tab = open_tab("/pieces/{shop.piece_id}")
+    tab = open_tab("/pieces/{shop_with_six_editions().piece_id}")
     expect tab.count(css(".playable li")) == 6 and not tab.is_visible("Suggested for you")
     tab.type("I play", "piano")
     tab.type("My level", "intermediate")
@@ -86,5 +90,29 @@ test "a player is shown the editions at their level, and the best one in stock i
     expect tab.texts(css(".others .name")) == ["Hard", "Bowed"]
     tab.type("I play", "oboe")
     expect tab.is_visible("We have no edition of this for your instrument and level.")
+  })
+}
+
+test "an instrument or a level alone narrows the list, but nothing is suggested"
+    with scenarios, test_tabs {
+  play(() => {
+    tab = open_tab("/pieces/{shop_with_six_editions().piece_id}")
+    tab.type("I play", "piano")
+    expect tab.texts(css(".playable .name")) == ["First Steps", "Dear", "Cheap", "Sold Out", "Hard"]
+    expect tab.texts(css(".others .name")) == ["Bowed"] and not tab.is_visible("Suggested for you")
+
+    tab.type("I play", "")
+    tab.type("My level", "intermediate")
+    not_too_hard: List<Text> = ["First Steps", "Dear", "Cheap", "Sold Out", "Bowed"]
+    expect tab.texts(css(".playable .name")) == not_too_hard
+    expect tab.texts(css(".others .name")) == ["Hard"] and not tab.is_visible("Suggested for you")
+
+    tab.visit("/?tune=SUUS")
+    expect tab.texts(css(".playable .name")) == not_too_hard
+    tab.type("My level", "")
+    expect tab.count(css(".playable")) == 0 and tab.is_visible("See all 6 editions")
+    tab.type("I play", "violin")
+    expect tab.texts(css(".playable .name")) == ["Bowed"]
+      and not tab.is_visible("Suggested for you")
   })
 }

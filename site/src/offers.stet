@@ -11,10 +11,9 @@ import ./sign_in { SignInButton }
 // Lists those that the customer can play. Their order doesn't follow the stock, so that no button
 // moves while it's being pressed.
 pub view PlayableOffers(offers: [Offer]) {
-  live playable = offers.filter(offer => player.current.can_play(offer.description))
+  live playable = player.current.playable(offers)
   live holdings = Server.reservations.holdings()
-  live has_chosen = offers.any(offer => @holdings?.edition_ids.has(offer.id) == true)
-  live suggested = if @has_chosen { none } else { player.current.suggestion(offers) }
+  live suggested = player.current.suggestion(offers, @holdings?.edition_ids else [])
 
   if @playable.is_empty() {
     <p class="muted">
@@ -34,7 +33,7 @@ pub view PlayableOffers(offers: [Offer]) {
 }
 
 pub view OtherOffers(offers: [Offer]) {
-  live others = offers.filter(offer => not player.current.can_play(offer.description))
+  live others = player.current.others(offers)
 
   if not @others.is_empty() {
     <section>

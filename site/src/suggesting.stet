@@ -7,39 +7,63 @@ pub data Player { instrument: Instrument? = none, level: Level? = none }
 
 pub Player is Json
 
-pub fn Player.can_play(self, edition: Description) -> Bool {
+fn Player.can_play(self, edition: Description) -> Bool {
+  claim result == suits(self, edition)
+
   is_their_instrument = @instrument is none or @instrument == edition.instrument
   is_too_hard = @level is some(level) and edition.level.difficulty > level.difficulty
   is_their_instrument and not is_too_hard
 }
 
+// This keeps their order, and those that are out of stock.
+pub fn Player.playable(self, offers: [Offer]) -> List<Offer> {
+  claim result == offers.filter(offer => suits(self, offer.description))
+
+  offers.filter(offer => @can_play(offer.description))
+}
+
+pub fn Player.others(self, offers: [Offer]) -> List<Offer> {
+  // No choice hides an edition, or lists it twice.
+  claim is_permutation(@playable(offers) + result, offers)
+
+  offers.filter(offer => not @can_play(offer.description))
+}
+
 // Of the editions in stock that they can play, this is the closest to their level, and then the
-// cheapest.
-pub fn suggest(instrument: Instrument, level: Level, offers: [Offer]) -> Offer? {
-  claim (result is not none) == (any offer in offers { would_do(offer, instrument, level) })
-  claim if result is some(best) { offers.has(best) and would_do(best, instrument, level) }
+// cheapest. Nothing is suggested to someone who hasn't said both what they play and how well, or
+// who has already reserved one of these.
+pub fn Player.suggestion(self, offers: [Offer], reserved_ids: [Text]) -> Offer? {
+  spec wants_one = @instrument is not none
+    and @level is not none
+    and every offer in offers { not reserved_ids.has(offer.id) }
+  claim (result is not none) == (wants_one and any offer in offers { would_do(self, offer) })
+  claim if result is some(best) { @playable(offers).has(best) and would_do(self, best) }
   claim if result is some(best) {
     every other in offers {
-      not (would_do(other, instrument, level) and is_better(other.description, best.description))
+      not (would_do(self, other) and is_better(other.description, best.description))
     }
   }
 
-  player = Player { instrument, level }
-  playable = offers.filter(offer => offer.available > 0 and player.can_play(offer.description))
-  playable.min_by(offer => (-offer.description.level.difficulty, offer.description.price.units))
+  if @instrument is none or @level is none { return none }
+  if offers.any(offer => reserved_ids.has(offer.id)) { return none }
+  in_stock = @playable(offers).filter(offer => offer.available > 0)
+  in_stock.min_by(offer => (-offer.description.level.difficulty, offer.description.price.units))
 }
 
-spec fn would_do(offer: Offer, instrument: Instrument, level: Level) -> Bool {
-  offer.available >= 1
-    and offer.description.instrument == instrument
-    and Int(offer.description.level) <= Int(level)
+spec fn suits(player: Player, edition: Description) -> Bool {
+  match (player.instrument, player.level) {
+    (none, none) => true
+    (some(instrument), none) => edition.instrument == instrument
+    (none, some(level)) => Int(edition.level) <= Int(level)
+    (some(instrument), some(level)) =>
+      edition.instrument == instrument and Int(edition.level) <= Int(level)
+  }
+}
+
+spec fn would_do(player: Player, offer: Offer) -> Bool {
+  offer.available >= 1 and suits(player, offer.description)
 }
 
 spec fn is_better(a: Description, b: Description) -> Bool {
   Int(a.level) > Int(b.level) or (a.level == b.level and a.price < b.price)
-}
-
-// Nothing is suggested to someone who hasn't said both what they play and how well.
-pub fn Player.suggestion(self, offers: [Offer]) -> Offer? {
-  suggest(try @instrument, try @level, offers)
 }
