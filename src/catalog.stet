@@ -33,7 +33,11 @@ pub data Entry {
   offers: List<Offer>,
 }
 
-export query one(db: State, id: Text) -> Entry by anyone { entry_for(db, id) }
+export query one(db: State, id: Text) -> Entry by anyone {
+  claim if succeeds { are_offers_for(result.offers, db, id) }
+
+  entry_for(db, id)
+}
 
 pub fn entry_for(db: State, id: Str) -> Entry {
   claim if db.pieces.row(id) is some(saved) {
@@ -41,6 +45,8 @@ pub fn entry_for(db: State, id: Str) -> Entry {
   } else {
     fails
   }
+
+  claim if succeeds { are_offers_for(result.offers, db, id) }
 
   piece = db.piece(id)
   Entry {
@@ -61,7 +67,25 @@ pub spec fn shows(entry: Entry, row: (Text, Piece)) -> Bool {
 }
 
 fn offers_for(db: State, piece_id: Str) -> List<Offer> {
+  claim are_offers_for(result, db, piece_id)
+
   db.editions_of(piece_id).map(((id, edition)) => {
     Offer { id, description: edition.description, available: edition.available() }
   })
+}
+
+// Whether these are all of the piece's editions and no others, each with its count of free copies.
+pub spec fn are_offers_for(offers: [Offer], db: State, piece_id: Str) -> Bool {
+  are_stocked = every offer in offers {
+    db.editions.row(offer.id) is some(edition)
+      and edition.piece_id == piece_id
+      and offer.description == edition.description
+      and offer.available == edition.copies - edition.reserved
+  }
+
+  are_stocked and every id: Text {
+    if db.editions.row(id)?.piece_id == piece_id {
+      any offer in offers { offer.id == id }
+    }
+  }
 }

@@ -16,6 +16,9 @@ const page_size = 6
 // `presses` is written as it is in the address. A page that's past the end gives the last one.
 export query search(db: State, presses: Text, page: Int) -> Results by anyone {
   claim succeeds and is_page(result, page, db.pieces.entries(), contour.read(presses))
+  claim succeeds and every found in result.found {
+    catalog.are_offers_for(found.entry.offers, db, found.entry.id)
+  }
 
   steps = contour.read(presses)
   pieces = db.pieces.all().to_list()
