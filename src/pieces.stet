@@ -43,7 +43,14 @@ export mutation change(_: Staff, edit db: State, id: Text, details: Edit<Details
 export mutation remove(_: Staff, edit db: State, seen: Seen<catalog.Entry>) {
   id = seen.value.id
   seen.check_unchanged(catalog.entry_for(db, id))
-  for (edition_id, _) in db.editions_of(id) { stock.remove_unless_reserved(edit db, edition_id) }
-
+  remove_editions(edit db, id)
   db.pieces.remove(id)
+}
+
+fn remove_editions(edit db: State, piece_id: Str) {
+  claim if succeeds {
+    every id: Text { db.editions.row(id)?.piece_id != piece_id }
+  }
+
+  for (id, _) in db.editions_of(piece_id) { stock.remove_unless_reserved(edit db, id) }
 }

@@ -94,7 +94,9 @@ pub State is saved_state.Stored {
     is_seller = tx.role >= Role.seller.rank()
 
     only_own_name = names.all_changes(before.names, (member_id, _, _) => member_id == tx.user_id)
-    tx.guard_rule("only a seller can set someone else's name", only_own_name or is_seller)
+    kept_names =
+      tx.keeps_rule("only a seller can set someone else's name", only_own_name or is_seller)
+    proved require kept_names
 
     is_catalog_unchanged = pieces.all_changes(before.pieces, (_, _, _) => false)
       and editions.all_changes(before.editions, (_, was, now) => changes_only_reserved(was, now))
@@ -156,7 +158,8 @@ pub State is saved_state.Stored {
         before.pieces,
         (id, _, _) => pieces.has(id) or editions.count_by(it => it.piece, id) == 0,
       )
-    checks.guard_rule("every edition is of a piece in the catalog", has_piece)
+    kept_piece = checks.keeps_rule("every edition is of a piece in the catalog", has_piece)
+    proved require kept_piece
 
     // An Edition can't have more reserved than it has copies. So this is what stops two customers
     // from both having the last one, and a reserved edition from being removed.
