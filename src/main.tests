@@ -1,6 +1,12 @@
 // Scenes run the real main on a simulated network, disk and clock.
-import server/scenarios
-import ./account { joined }  // so that stet eval has it
+import calls { Seen }
+import server/scenarios { TestClient, kill, start }
+import ../share/editions { Description, Money }
+import ../share/status { Status }
+import ./account { joined }
+import ./counter
+import ./reservations { counts }
+import ./stock { Shop, first_steps, shop_with }
 
 // Starts the server and runs a scene. Put any settings that the server needs here, as in "LIMIT=5".
 pub fn play(scene: fn()) {
@@ -13,4 +19,118 @@ pub fn play(scene: fn()) {
   ]
 
   scenarios.run(main, settings: settings, scene)
+}
+
+// ## The server against a plain model of a shop with one edition
+
+// The admin is the seller, and may reserve too.
+type Person = ann | bo | admin
+type Few = Int where 0 <= it <= 3
+
+// A Few that picks a reservation counts back from the newest.
+type Action =
+  | reserve(Person)
+  | cancel(Person, Few)
+  | mark_ready(Few)
+  | collect(Few)
+  | put_back(Few)
+  | sell
+  | restock(copies: Few, cents: Few)
+  | restart
+
+type Actions = List<Action> where it.size <= 16
+
+data Hold { id: Text, person: Person, status: Status = :asked, price: Money }
+data Model { description: Description, copies: Int, holds: List<Hold> = [] }
+
+fn Model.open(self) -> List<Hold> { @holds.filter(hold => hold.status is :asked | :ready) }
+
+// Takes the action in both, and expects the server to accept it just if the model does.
+fn Model.act(edit self, shop: Shop, clients: [TestClient], action: Action) {
+  open = @open()
+  match action {
+    :reserve(person) => {
+      call = Server.reservations.reserve(shop.edition_id, Seen.of(@description))
+      if open.size < @copies and open.all(hold => hold.person != person) {
+        @holds.push(Hold { id: clients[Int(person)].send(call), person, price: @description.price })
+      } else {
+        expect clients[Int(person)].send(call) fails e and e.kind is :invalid
+      }
+    }
+    :cancel(person, back) => @move(clients[Int(person)], person, back, :canceled)
+    :mark_ready(back) => @move(shop.seller, :admin, back, :ready)
+    :collect(back) => @move(shop.seller, :admin, back, :collected)
+    :put_back(back) => @move(shop.seller, :admin, back, :put_back)
+    :sell => if open.size < @copies {
+      shop.seller.send(Server.stock.sell_one(shop.edition_id))
+      @copies -= 1
+    } else {
+      expect shop.seller.send(Server.stock.sell_one(shop.edition_id)) fails e and e.kind is :invalid
+    }
+    :restock(copies, cents) => {
+      description = Description { ..first_steps, price: Money.units(cents) }
+      if copies >= open.size {
+        shop.change_to(description, copies)
+        (@description, @copies) = (description, copies)
+      } else {
+        expect shop.change_to(description, copies) fails e and e.kind is :invalid
+      }
+    }
+    :restart => {
+      kill()
+      start([])
+    }
+  }
+}
+
+fn Model.move(edit self, client: TestClient, person: Person, back: Few, status: Status) {
+  edit hold = @holds[@holds.size - 1 - back % @holds.size]
+  call = match status {
+    :ready => Server.counter.mark_ready(hold.id)
+    :collected => Server.counter.mark_collected(hold.id)
+    :put_back => Server.counter.put_back(hold.id)
+    else => Server.reservations.cancel(hold.id)
+  }
+
+  if status is :canceled and person != hold.person {
+    expect client.send(call) fails e
+      and e.kind == if person is :admin { :forbidden } else { :not_found }
+  } else if hold.status is not :asked | :ready or hold.status == status {
+    expect client.send(call) fails e and e.kind is :invalid
+  } else {
+    client.send(call)
+    hold.status = status
+    if status is :collected { @copies -= 1 }
+  }
+}
+
+fn Model.compare(self, shop: Shop, clients: [TestClient]) {
+  open = @open()
+  expect counts(shop) == (@copies, open.size, @copies - open.size)
+  for person in Person.all {
+    theirs = @holds.filter(hold => hold.person == person).reversed()
+    listed = clients[Int(person)].send(Server.reservations.mine())
+    expect listed.map(it => (it.id, it.status, Money(it.terms.description.price)))
+      == theirs.map(it => (it.id, it.status, it.price))
+  }
+
+  ended = @holds.filter(hold => not open.has(hold))
+  for (query, holds) in [(Server.counter.open(), open), (Server.counter.past(), ended)] {
+    tickets = shop.seller.send(query).sorted_by(it => it.id)
+    expect tickets.map(it => (it.id, it.status, it.email))
+      == holds.map(it => (it.id, it.status, "{it.person.name}@example.com"))
+  }
+}
+
+test "the shop agrees with a plain list of reservations" (actions: Actions) with scenarios {
+  set_time_limit(5m)
+  play(() => {
+    shop = shop_with(2)
+    clients = [joined("ann"), joined("bo"), copy shop.seller]
+    var model = Model { description: first_steps, copies: 2 }
+    for action in [Action.reserve(:ann)] + actions {
+      model.act(shop, clients, action)
+      model.compare(shop, clients)
+    }
+  })
 }
