@@ -35,11 +35,12 @@ test "if a customer cancels as the seller hands the copy over, just one of them 
       (ann, Server.reservations.cancel(id)),
       (copy shop.seller, Server.counter.mark_collected(id)),
     ]
-    simulate(only: [], () => {
-      worked = tasks.map_index(2, i => attempts[i].0.post_call(attempts[i].1).status() < 300)
-      expect worked[0] != worked[1]
-      expect counts(shop) == if worked[0] { (1, 0, 1) } else { (0, 0, 0) }
+    worked = simulate(only: [], () => {
+      tasks.map_index(2, i => attempts[i].0.post_call(attempts[i].1).status() < 300)
     })
+
+    expect worked[0] != worked[1]
+    expect counts(shop) == if worked[0] { (1, 0, 1) } else { (0, 0, 0) }
   })
 }
 

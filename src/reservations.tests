@@ -1,4 +1,4 @@
-import calls { ExportCall }
+import calls { Edit, ExportCall }
 import tasks
 import test_tabs { becomes_true, css, open_tab, wait }
 import server/scenarios { anonymous, kill, start }
@@ -29,6 +29,41 @@ test "of five customers who ask at once, only as many succeed as there are copie
     })
 
     expect counts(shop) == (copies, copies, 0)
+  })
+}
+
+type Rival = customer | sale | recount | removal
+
+test "whatever else takes the last copy as a customer asks for it, just one of them succeeds"
+    with scenarios {
+  set_time_limit(120s)
+  rival = each(Rival.customer, :sale, :recount, :removal)
+  play(() => {
+    (shop, ann, bo) = (shop_with(1), joined("ann"), joined("bo"))
+    seen = shop.stocked()
+    emptied = Edit.of(seen.details, stock.Details { ..seen.details, copies: 0 })
+    statuses = simulate(only: [], () => tasks.map_index(2, i => {
+      if i == 0 { return ann.post_call(reserving(seen.id)).status() }
+      reply = match rival {
+        :customer => bo.post_call(reserving(seen.id))
+        :sale => shop.seller.post_call(Server.stock.sell_one(seen.id))
+        :recount => shop.seller.post_call(Server.stock.change(seen.id, emptied))
+        :removal => shop.seller.post_call(Server.stock.remove(Seen.of(seen)))
+      }
+
+      reply.status()
+    }))
+
+    expect statuses.map(status => status / 100).sorted() == [2, 4]
+    has_ann_won = statuses[0] == 200
+    expect ann.send(Server.reservations.mine()).size == if has_ann_won { 1 } else { 0 }
+    if has_ann_won or rival is :customer {
+      expect counts(shop) == (1, 1, 0)
+    } else if rival is :removal {
+      expect entry(shop.piece_id).offers.is_empty()
+    } else {
+      expect counts(shop) == (0, 0, 0)
+    }
   })
 }
 
@@ -85,6 +120,23 @@ test "a customer holds one copy of an edition, and five in all" with scenarios {
       and e.message.contains("up to 5")
     ann.send(Server.reservations.cancel(first))
     _ = ann.send(reserving(shop.edition_id))
+  })
+}
+
+test "asking twice at once doesn't get a customer past either limit" with scenarios {
+  set_time_limit(120s)
+  is_same_edition = each(true, false)
+  play(() => {
+    (shop, ann) = (shop_with(2), joined("ann"))
+    held = if is_same_edition { 0 } else { 4 }
+    for _ in 0..held { _ = ann.send(reserving(shop.add_edition(first_steps, 1))) }
+    ids = [
+      copy shop.edition_id,
+      if is_same_edition { copy shop.edition_id } else { shop.add_edition(first_steps, 1) },
+    ]
+    replies = simulate(only: [], () => tasks.map_index(2, i => ann.post_call(reserving(ids[i]))))
+    expect replies.count(reply => reply.status() == 200) == 1
+    expect ann.send(Server.reservations.mine()).size == held + 1
   })
 }
 
