@@ -72,6 +72,25 @@ test "a past reservation outlasts its piece" with scenarios {
   })
 }
 
+test "the counter lists the last 500 reservations that ended, newest first" with scenarios {
+  set_time_limit(120s)
+  play(() => {
+    (shop, ann) = (shop_with(2), joined("ann"))
+    first_made = joined("bo").send(reserving(shop.edition_id))
+    var ended = List<Text>()
+    for _ in 0..500 {
+      id = ann.send(reserving(shop.edition_id))
+      ann.send(Server.reservations.cancel(id))
+      ended.push(id)
+    }
+
+    wait(1s)
+    shop.seller.send(Server.counter.put_back(first_made))
+    ended.push(first_made)
+    expect shop.seller.send(Server.counter.past()).map(it => it.id) == ended[1..].reversed()
+  })
+}
+
 // The server is stopped meanwhile, which makes the days pass quickly.
 fn close_shop_for(time: Duration) {
   scenarios.kill()
