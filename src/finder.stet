@@ -34,6 +34,12 @@ export query search(db: State, presses: Text, page: Int) -> Results by anyone {
 
   first = (results.page - 1) * page_size
   for index in first..min(first + page_size, matches.size) {
+    invariant results.found.size == index - first
+    invariant every i, found in results.found {
+      found.rank == first + i + 1
+        and is_result_for(found, pieces[matches[first + i].position], steps)
+    }
+
     (id, piece) = pieces[matches[index].position]
     marks = slips.explain(steps, contour.of(piece.opening))
     results.found.push(Found { entry: catalog.entry_for(db, id), rank: index + 1, marks })
@@ -54,9 +60,12 @@ spec fn is_page(results: Results, asked: Int, pieces: [(Text, Piece)], presses: 
     and results.found.size == min(page_size, matches.size - skipped)
     and every i, found in results.found {
       found.rank == skipped + i + 1
-        and shows(found.entry, pieces[matches[skipped + i].position])
-        and slips.explains(found.marks, presses, contour.of(found.entry.opening))
+        and is_result_for(found, pieces[matches[skipped + i].position], presses)
     }
+}
+
+spec fn is_result_for(found: Found, row: (Text, Piece), presses: [Step]) -> Bool {
+  shows(found.entry, row) and slips.explains(found.marks, presses, contour.of(row.1.opening))
 }
 
 spec fn openings(pieces: [(Text, Piece)]) -> [Opening] { pieces.map(((_, piece)) => piece.opening) }
