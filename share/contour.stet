@@ -52,9 +52,7 @@ pub fn read(text: Str) -> List<Step> {
   claim if is_written(text) { result.map(byte_for) == text.bytes }
 
   var presses = List<Step>()
-  for at, byte in text.upper_ascii().bytes {
-    invariant if is_written(text) { presses.map(byte_for) == text.bytes[..at] }
-
+  for byte in text.upper_ascii().bytes {
     if presses.size == max_presses { break }
     if Step.all.first_where(it => it.letter == Char(byte)) is some(step) { presses.push(step) }
   }

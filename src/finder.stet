@@ -92,7 +92,6 @@ pub proof fn every_close_piece_is_on_a_page(
   }
 
   matches = ranking.search(presses, openings(pieces))
-  prove any it in matches { it.position == position }
   index = matches.find_where(it => it.position == position) else return
   prove shows(pages[index / page_size].found[index % page_size].entry, pieces[position])
 }

@@ -76,7 +76,7 @@ pub proof fn key_never_affects_rank(presses: [Step], openings: [Opening], moved:
 
   // Each piece keeps its contour, and a search sees nothing else.
   prove every i in 0..openings.size { contour.of(moved[i]) == contour.of(openings[i]) } by {
-    contour.ignores_key(openings[i], moved[i])
+    contour.ignores_key(openings[i], moved[i])  // Every note moves by as much.
   }
 }
 
