@@ -20,6 +20,7 @@ The brief leaves these open. Each says what the app does until the owner decides
 - The key that a piece is written in never affects its rank.
 - One wrong, missing or extra press never drops the right piece from the results.
 - A closer match is never listed below a worse one.
+- Each piece that's close enough is on exactly one page of the results, and no other piece is on any.
 - A suggested edition is never too hard for me, for another instrument, or out of stock.
 
 ### Stock and reservations
@@ -28,7 +29,8 @@ The brief leaves these open. Each says what the app does until the owner decides
 - Nobody reserves in my name, and no other customer can see or change my reservations.
 - Only a seller changes the catalog, or marks a copy ready, collected or put back.
 - A reservation that has ended stays ended, so no copy is collected twice.
-- The price that I reserved at doesn't change.
+- I reserve at the price that I saw, which is the edition's at that moment, and it doesn't change.
+- Collecting a copy takes it out of the stock. Canceling or putting it back frees it for others, and leaves the stock as it was.
 
 ## Other rules that a user would notice
 - An opening has 8 to 40 notes, and a search has up to 60 presses.
@@ -36,9 +38,9 @@ The brief leaves these open. Each says what the app does until the owner decides
 - One slip is always allowed. With 10 presses to compare it's two, with 15 three, and so on.
 - Of two pieces with as many slips, the one that more presses could be compared with comes first, and then the one that was entered first. Titles don't break ties, since a title can name a key.
 - Of two editions that suit a customer equally, the cheaper is suggested.
+- Choosing only an instrument, or only a level, narrows the editions by that alone. A piece's screen lists the rest under “Other editions”.
 - Nothing is suggested until a customer has chosen both an instrument and a level, or while they have an edition of that piece reserved. Those choices are kept on the device, and not with the account.
 - A copy counts as reserved as soon as it's asked for. A seller may mark it collected without first marking it ready.
 - The counter lists every open reservation, and the last 500 that ended.
 - A customer may have five open reservations, each for one copy of a different edition.
-- Collecting a copy takes it out of the stock. Canceling or putting it back frees it for others.
 - Removing a piece removes its editions. Past reservations keep the title, edition and price that they were made with.
