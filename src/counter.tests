@@ -91,6 +91,22 @@ test "the counter lists the last 500 reservations that ended, newest first" with
   })
 }
 
+test "a customer who keeps reserving and canceling can't push a sale off the counter's list"
+    with scenarios {
+  set_time_limit(120s)
+  play(() => {
+    (shop, ann) = (shop_with(2), joined("ann"))
+    sold = joined("bo").send(reserving(shop.edition_id))
+    shop.seller.send(Server.counter.mark_collected(sold))
+    for _ in 0..500 {
+      id = ann.send(reserving(shop.edition_id)) catch _ { break }
+      ann.send(Server.reservations.cancel(id))
+    }
+
+    expect shop.seller.send(Server.counter.past()).any(it => it.id == sold)
+  })
+}
+
 // The server is stopped meanwhile, which makes the days pass quickly.
 fn close_shop_for(time: Duration) {
   scenarios.kill()
