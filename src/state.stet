@@ -143,6 +143,16 @@ pub State is saved_state.Stored {
     kept_stock =
       tx.keeps_rule("a reserved copy leaves the stock just when it's collected", follows_collecting)
     proved require kept_stock
+
+    // Rows are kept for good, so this is what stops one account from filling the table.
+    is_within_limit = reservations.all_changes(before.reservations, (_, was, now) => {
+      (none, some(added)) = (was, now) else return true
+      after.unattended_today(added.customer_id, tx.now) <= 25
+    })
+
+    kept_limit =
+      tx.keeps_rule("a customer saves at most 25 reservations a day unaided", is_within_limit)
+    proved require kept_limit
   }
 
   // These run after every change too, and on all the rows when a new release starts.
@@ -187,6 +197,12 @@ fn State.is_offering(self, terms: Terms) -> Bool {
   terms.piece_id == edition.piece_id
     and terms.title == piece.title
     and terms.description == edition.description
+}
+
+// Counts the customer's reservations of the last 24 hours that no seller has had a hand in.
+fn State.unattended_today(self, customer_id: Str, now: Moment) -> Int {
+  rows = @reservations.all_with_key(it => it.customer, customer_id).to_list()
+  rows.count(((_, it)) => it.status is :asked | :canceled and now - it.since < 24h)
 }
 
 // `was` is none for a row that's being added, and `now` for one that's being removed.

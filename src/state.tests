@@ -172,3 +172,29 @@ test "a new reservation has the terms that were on offer" {
   repriced = Edition { ..urtext(2, reserved: 2), description: cheaper }
   expect broken_by_asking(Terms { ..terms, description: cheaper }, repriced) == rule
 }
+
+// Ann already has two rows in the small shop, and asks for a second copy after this many more.
+fn broken_by_asking_after(count: Int, earlier: Reservation) -> Text? {
+  var before = small_shop(2), tx = saved_state.fake_tx("ann", Moment.epoch(), Role.customer.rank())
+  for number in 0..count { before.reservations.insert("earlier-{number}", copy earlier) }
+  var after = copy before
+  after.reservations.insert("new", reservation("ann", :asked))
+  after.editions.put("urtext", urtext(2, reserved: 2))
+  saved_state.run_rules(before, after, edit tx)
+  tx.broken_rule.map(rule => "{rule.text()}")
+}
+
+test "a customer saves at most 25 reservations a day unaided" {
+  canceled = reservation("ann", :canceled)
+  expect broken_by_asking_after(22, canceled) is none
+  expect broken_by_asking_after(23, canceled)
+    == "a customer saves at most 25 reservations a day unaided"
+
+  harmless = each(
+    Reservation { ..canceled, since: Moment.epoch() - 24h },
+    reservation("bo", :canceled),
+    reservation("ann", :collected),
+    reservation("ann", :put_back),
+  )
+  expect broken_by_asking_after(100, harmless) is none
+}
