@@ -31,6 +31,7 @@ The brief leaves these open. Each says what the app does until the owner decides
 - A reservation that has ended stays ended, so no copy is collected twice.
 - I reserve at the price that I saw, which is the edition's at that moment, and it doesn't change.
 - Collecting a copy takes it out of the stock. Canceling or putting it back frees it for others, and leaves the stock as it was.
+- One account can't flood the shop's records. It adds at most 25 reservations in a day, besides those that a seller deals with.
 
 ## Other rules that a user would notice
 - An opening has 8 to 40 notes, and a search has up to 60 presses.
@@ -43,4 +44,5 @@ The brief leaves these open. Each says what the app does until the owner decides
 - A copy counts as reserved as soon as it's asked for. A seller may mark it collected without first marking it ready.
 - The counter lists every open reservation, and the last 500 that ended.
 - A customer may have five open reservations, each for one copy of a different edition.
+- A customer who has canceled 20 reservations in the last 24 hours can't make another, but can still cancel. Copies that were collected or put back don't count.
 - Removing a piece removes its editions. Past reservations keep the title, edition and price that they were made with.

@@ -40,18 +40,24 @@ pub fn State.own_reservations(self, user: User) -> List<(Text, Reservation)> {
   claim every row in result { row.1.customer_id == user.id }
   claim result == @saved_for(user.id)
 
-  rows = @reservations.all_with_key(it => it.customer, user.id).to_list()
+  @reservations_of(user.id)
+}
+
+fn State.reservations_of(self, customer_id: Str) -> List<(Text, Reservation)> {
+  claim result == @saved_for(customer_id)
+
+  rows = @reservations.all_with_key(it => it.customer, customer_id).to_list()
   prove rows.strictly_sorted((a, b) => a.0 < b.0)
-  prove @saved_for(user.id).strictly_sorted((a, b) => a.0 < b.0)
+  prove @saved_for(customer_id).strictly_sorted((a, b) => a.0 < b.0)
   prove every row in rows {
-    any other in @saved_for(user.id) { identical(row, other) }
+    any other in @saved_for(customer_id) { identical(row, other) }
   }
 
-  prove every row in @saved_for(user.id) {
+  prove every row in @saved_for(customer_id) {
     any other in rows { identical(row, other) }
   }
 
-  proof same_members_sorted(rows, @saved_for(user.id), (a, b) => a.0 < b.0)
+  proof same_members_sorted(rows, @saved_for(customer_id), (a, b) => a.0 < b.0)
   rows
 }
 
@@ -77,6 +83,9 @@ pub spec fn State.keeps_other_reservations(self, was: State, id: Str) -> Bool {
 
 // `State.rules` says who may make each change.
 pub fn State.add_reservation(edit self, id: Str, take row: Reservation) {
+  claim @unattended(row.customer_id, row.since)
+    <= (old self).unattended(row.customer_id, row.since) + 1
+
   @reservations.insert(id, row)
 }
 

@@ -80,7 +80,7 @@ test "the counter lists the last 500 reservations that ended, newest first" with
     var ended = List<Text>()
     for _ in 0..500 {
       id = ann.send(reserving(shop.edition_id))
-      ann.send(Server.reservations.cancel(id))
+      shop.seller.send(Server.counter.put_back(id))
       ended.push(id)
     }
 
@@ -99,7 +99,11 @@ test "a customer who keeps reserving and canceling can't push a sale off the cou
     sold = joined("bo").send(reserving(shop.edition_id))
     shop.seller.send(Server.counter.mark_collected(sold))
     for _ in 0..500 {
-      id = ann.send(reserving(shop.edition_id)) catch _ { break }
+      id = ann.send(reserving(shop.edition_id)) catch refusal {
+        expect refusal.kind is :invalid
+        break
+      }
+
       ann.send(Server.reservations.cancel(id))
     }
 
@@ -108,7 +112,7 @@ test "a customer who keeps reserving and canceling can't push a sale off the cou
 }
 
 // The server is stopped meanwhile, which makes the days pass quickly.
-fn close_shop_for(time: Duration) {
+pub fn close_shop_for(time: Duration) {
   scenarios.kill()
   wait(time)
   scenarios.start([])

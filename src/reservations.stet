@@ -6,8 +6,11 @@ import ../share/status { Status }
 import ./roles { Role }
 import ./state { Edition, Reservation, State, Terms }
 
-// So that nobody can tie up the whole shop.
+// So that one account can't tie up the whole shop.
 const max_open = 5
+
+// Each canceled reservation is kept for good, so one account mustn't be able to pile them up.
+const max_canceled_in_a_day = 20
 
 pub data OwnReservation { key id: Text, terms: Terms, status: Status, since: Moment }
 
@@ -39,11 +42,12 @@ export mutation reserve(
   edition_id: Text,
   seen: Seen<Description>,
 ) -> Text {
-  claim succeeds == may_reserve(old db, user.id, edition_id, seen.value)
+  claim succeeds == may_reserve(old db, user.id, edition_id, seen.value, tx.now)
   claim if succeeds {
     db.saved_reservation(result) is some(made)
       and made.customer_id == tx.user_id
       and made.status is :asked
+      and made.since == tx.now
       and made.terms.edition_id == edition_id
       and made.terms.description == seen.value
   }
@@ -54,9 +58,10 @@ export mutation reserve(
 
   claim if succeeds { moves_counts(old db, db, edition_id, copies: 0, reserved: 1) }
 
+  if user.id != tx.user_id { panic("the limits are checked for whoever gets the copy") }
   edition = db.edition(edition_id)
   seen.check_unchanged(edition.description)
-  check_limits(editions_held(db, user), edition_id)
+  check_limits(db, user, edition_id, tx.now)
   hold_copy(edit db, edition_id)
 
   Edition { piece_id, description, .. } = edition
@@ -72,17 +77,30 @@ export mutation reserve(
   id
 }
 
-spec fn may_reserve(db: State, customer_id: Str, edition_id: Str, seen: Description) -> Bool {
+spec fn may_reserve(
+  db: State,
+  customer_id: Str,
+  edition_id: Str,
+  seen: Description,
+  now: Moment,
+) -> Bool {
   edition = db.editions.row(edition_id) else return false
   open = db.saved_for(customer_id).filter(((_, it)) => it.status is :asked | :ready)
+  just_canceled =
+    db.saved_for(customer_id).count(((_, it)) => it.status is :canceled and now - it.since < 24h)
   db.pieces.row(edition.piece_id) is not none
     and edition.description == seen
     and edition.reserved < edition.copies
     and open.size < 5
+    and just_canceled < 20
     and every row in open { row.1.terms.edition_id != edition_id }
 }
 
-fn check_limits(held: [Text], edition_id: Str) {
+fn check_limits(db: State, user: User, edition_id: Str, now: Moment) {
+  claim if succeeds { db.unattended(user.id, now) < 25 }
+
+  proof state.unattended_are_open_or_just_canceled(db, user.id, now)
+  held = editions_held(db, user)
   if held.has(edition_id) {
     fail calls.invalid("You've already reserved a copy of that edition.")
   }
@@ -90,6 +108,14 @@ fn check_limits(held: [Text], edition_id: Str) {
   if held.size >= max_open {
     fail calls.invalid(
       "You can reserve up to {max_open} copies at a time. Collect or cancel one first."
+    )
+  }
+
+  canceled =
+    db.own_reservations(user).count(((_, it)) => it.status is :canceled and now - it.since < 24h)
+  if canceled >= max_canceled_in_a_day {
+    fail calls.invalid(
+      "You've canceled {canceled} reservations in the last 24 hours. Please try again tomorrow."
     )
   }
 }

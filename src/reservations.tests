@@ -3,6 +3,7 @@ import tasks
 import test_tabs { becomes_true, css, open_tab, wait }
 import server/scenarios { anonymous, kill, start }
 import ./account { join_by_form, joined }
+import ./counter { close_shop_for }
 import ./main { play }
 import ./pieces { entry }
 import ./stock { Shop, first_steps, shop_with }
@@ -120,6 +121,41 @@ test "a customer holds one copy of an edition, and five in all" with scenarios {
       and e.message.contains("up to 5")
     ann.send(Server.reservations.cancel(first))
     _ = ann.send(reserving(shop.edition_id))
+  })
+}
+
+test "after canceling twenty times a customer waits a day to reserve, but can still cancel"
+    with scenarios {
+  set_time_limit(120s)
+  play(() => {
+    (shop, ann) = (shop_with(2), joined("ann"))
+    for _ in 0..19 {
+      ann.send(Server.reservations.cancel(ann.send(reserving(shop.edition_id))))
+    }
+
+    held = List.filled_by(5, _ => ann.send(reserving(shop.add_edition(first_steps, 1))))
+    ann.send(Server.reservations.cancel(held[0]))
+    expect ann.send(reserving(shop.edition_id)) fails e
+      and e.message.starts_with("You've canceled 20 reservations in the last 24 hours.")
+    for id in held[1..] { ann.send(Server.reservations.cancel(id)) }
+    _ = joined("bo").send(reserving(shop.edition_id))
+
+    close_shop_for(24h - 1m)
+    expect ann.send(reserving(shop.edition_id)) fails e and e.kind is :invalid
+    close_shop_for(1m)
+    _ = ann.send(reserving(shop.edition_id))
+  })
+}
+
+test "a teacher can reserve and collect copies for a whole school in a day" with scenarios {
+  set_time_limit(120s)
+  play(() => {
+    (shop, ann) = (shop_with(100), joined("ann"))
+    for _ in 0..100 {
+      shop.seller.send(Server.counter.mark_collected(ann.send(reserving(shop.edition_id))))
+    }
+
+    expect counts(shop) == (0, 0, 0)
   })
 }
 

@@ -199,10 +199,26 @@ fn State.is_offering(self, terms: Terms) -> Bool {
     and terms.description == edition.description
 }
 
-// Counts the customer's reservations of the last 24 hours that no seller has had a hand in.
 fn State.unattended_today(self, customer_id: Str, now: Moment) -> Int {
-  rows = @reservations.all_with_key(it => it.customer, customer_id).to_list()
-  rows.count(((_, it)) => it.status is :asked | :canceled and now - it.since < 24h)
+  claim result == @unattended(customer_id, now)
+
+  @reservations_of(customer_id).count(((_, it)) => is_unattended(it, now))
+}
+
+pub spec fn State.unattended(self, customer_id: Str, now: Moment) -> Int {
+  @saved_for(customer_id).count(((_, it)) => is_unattended(it, now))
+}
+
+pub proof fn unattended_are_open_or_just_canceled(db: State, customer_id: Str, now: Moment) {
+  spec rows = db.saved_for(customer_id)
+  claim db.unattended(customer_id, now)
+    <= rows.filter(((_, it)) => it.status.is_open()).size
+      + rows.count(((_, it)) => it.status is :canceled and now - it.since < 24h)
+}
+
+// Whether its customer gave it its status, in the last 24 hours.
+fn is_unattended(row: Reservation, now: Moment) -> Bool {
+  row.status is :asked | :canceled and now - row.since < 24h
 }
 
 // `was` is none for a row that's being added, and `now` for one that's being removed.
