@@ -80,6 +80,18 @@ test "a seller plays an opening on the piano, and saves it" with scenarios, test
   })
 }
 
+test "notes that were played on the piano are still there after a reload"
+    with scenarios, test_tabs {
+  set_time_limit(120s)
+  play(() => {
+    tab = signed_in("admin").open_tab("/new-piece")
+    tab.type("Title", "Study")
+    for key in ["C4", "D4", "E4"] { tab.click(key) }
+    tab.reload()
+    expect tab.value("Notes as text") == "C4 D4 E4" and tab.value("Title") == "Study"
+  })
+}
+
 test "mistyped notes are explained, and what was typed stays" with scenarios, test_tabs {
   set_time_limit(120s)
   play(() => {
