@@ -1,4 +1,4 @@
-import test_tabs { css, role, wait }
+import test_tabs { BrowserTab, css, role, wait }
 import server/scenarios { TestClient, anonymous }
 import ./account { joined, signed_in }
 import ./main { play }
@@ -89,6 +89,57 @@ test "notes that were played on the piano are still there after a reload"
     for key in ["C4", "D4", "E4"] { tab.click(key) }
     tab.reload()
     expect tab.value("Notes as text") == "C4 D4 E4" and tab.value("Title") == "Study"
+  })
+}
+
+type Entering = playing | taking_back | typing
+type Interruption = reload | back | link_back | closed_tab
+
+fn editor_fields(tab: BrowserTab) -> List<Text> {
+  ["Title", "Composer", "Notes as text"].map(label => tab.value(label))
+}
+
+test "however a piece was entered, it's all still there after any interruption"
+    with scenarios, test_tabs {
+  set_time_limit(5m)
+  is_new = each(true, false)
+  entering = each(Entering.playing, :taking_back, :typing)
+  interruption = each(Interruption.reload, :back, :link_back, :closed_tab)
+  play(() => {
+    seller = signed_in("admin")
+    id = seller.send(Server.pieces.add(ode))
+    address: Text = if is_new { "/new-piece" } else { "/pieces/{id}/edit" }
+    var tab = seller.open_tab(address)
+    tab.type("Title", "Study")
+    match entering {
+      :playing => for button in ["1/8", "C4", "G4"] { tab.click(button) }
+      :taking_back => {
+        tab.type("Notes as text", twinkle.notes)
+        tab.click("Remove last note")
+      }
+      :typing => tab.type("Notes as text", "C4 half-typed")
+    }
+
+    entered = editor_fields(tab)
+    match interruption {
+      :reload => tab.reload()
+      :back => {
+        tab.click("Catalog")
+        tab.back()
+      }
+      :link_back => {
+        tab.click("Catalog")
+        for link in if is_new { ["Catalog", "Add a piece"] } else { ["Ode to Joy", "Edit piece"] } {
+          tab.click(link)
+        }
+      }
+      :closed_tab => {
+        tab.close()
+        tab = seller.open_tab(address)
+      }
+    }
+
+    expect editor_fields(tab) == entered
   })
 }
 
