@@ -45,4 +45,5 @@ The brief leaves these open. Each says what the app does until the owner decides
 - The counter lists every open reservation, and the last 500 that ended.
 - A customer may have five open reservations, each for one copy of a different edition.
 - A customer who has canceled 20 reservations in the last 24 hours can't make another, but can still cancel. Copies that were collected or put back don't count.
+- A piece that a seller is entering or correcting is kept on her device until she saves it or cancels.
 - Removing a piece removes its editions. Past reservations keep the title, edition and price that they were made with.

@@ -143,6 +143,45 @@ test "however a piece was entered, it's all still there after any interruption"
   })
 }
 
+test "an editor starts afresh once it has been saved or canceled" with scenarios, test_tabs {
+  set_time_limit(120s)
+  is_saved = each(true, false)
+  play(() => {
+    seller = signed_in("admin")
+    tab = seller.open_tab("/new-piece")
+    for (label, text) in [
+      ("Title", "Study"),
+      ("Composer", "Czerny"),
+      ("Notes as text", ode.notes),
+    ] {
+      tab.type(label, text)
+    }
+
+    tab.click(if is_saved { "Add to the catalog" } else { "Cancel" })
+    tab.visit("/new-piece")
+    expect editor_fields(tab) == ["", "", ""]
+
+    tab.visit("/pieces/{seller.send(Server.pieces.add(ode))}/edit")
+    tab.type("Title", "Joy")
+    for button in [if is_saved { "Save" } else { "Cancel" }, "Edit piece"] { tab.click(button) }
+    expect tab.value("Title") == if is_saved { "Joy" } else { "Ode to Joy" }
+  })
+}
+
+test "notes for a piece that someone else removes can still be read" with scenarios, test_tabs {
+  set_time_limit(120s)
+  play(() => {
+    seller = signed_in("admin")
+    id = seller.send(Server.pieces.add(ode))
+    tab = seller.open_tab("/pieces/{id}/edit")
+    tab.click("B5")
+    seller.send(Server.pieces.remove(Seen.of(entry(id))))
+    wait(3s)
+    expect tab.is_visible("That piece isn't in the catalog.")
+    expect tab.screen().contains("{ode.notes} B5")
+  })
+}
+
 test "mistyped notes are explained, and what was typed stays" with scenarios, test_tabs {
   set_time_limit(120s)
   play(() => {

@@ -1,4 +1,6 @@
-// Where a seller enters a piece or corrects one, by playing its opening or typing it.
+// Where a seller enters a piece or corrects one, by playing its opening or typing it. Each form
+// has an Autosave, since the page by itself keeps only what's typed, and not what the piano adds.
+import drafts
 import editing { Draft }
 import icons { Icon }
 import router
@@ -27,8 +29,9 @@ view NewPieceScreen() at "/new-piece" in Layout {
     }
   >
     <PieceFields piece={edit @draft} composers={@composers}/>
+    <drafts.Autosave name="piece"/>
     <footer>
-      <button type="button" on.click={router.push("/pieces")}>"Cancel"</button>
+      <button type="button" on.click={form.reset(); router.push("/pieces")}>"Cancel"</button>
       <button class="primary">"Add to the catalog"</button>
     </footer>
   </form>
@@ -51,8 +54,9 @@ view EditPieceScreen(id: Text) at "/pieces/{id}/edit" in Layout {
     }
   >
     <PieceFields piece={edit @draft} composers={@composers}/>
+    <drafts.Autosave name="piece"/>
     <footer>
-      <button type="button" on.click={router.push("/pieces/{id}")}>"Cancel"</button>
+      <button type="button" on.click={form.reset(); router.push("/pieces/{id}")}>"Cancel"</button>
       <button class="primary">"Save"</button>
     </footer>
   </form>
