@@ -40,14 +40,19 @@ pub fn join_by_form(tab: BrowserTab, name: Str) {
     return sign_in_by_form(tab, name, "a-password")
   }
 
+  tab.type("Code", ask_for_code(tab, name))
+  tab.click("Join")
+}
+
+// Takes the first step of joining, and returns the code that's mailed.
+pub fn ask_for_code(tab: BrowserTab, name: Str) -> Text {
   tab.click("Create an account")
   tab.type("Email", "{name}@example.com")
   tab.type("Name", name)
   tab.type("Password", "a-password")
   since = checkpoint()
   tab.click("Join")
-  tab.type("Code", mailed_code(name, since))
-  tab.click("Join")
+  mailed_code(name, since)
 }
 
 pub fn sign_in_by_form(tab: BrowserTab, name: Str, password: Str) {

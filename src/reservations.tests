@@ -2,7 +2,7 @@ import calls { Edit, ExportCall }
 import tasks
 import test_tabs { becomes_true, css, open_tab, wait }
 import server/scenarios { anonymous, kill, start }
-import ./account { join_by_form, joined }
+import ./account { ask_for_code, join_by_form, joined }
 import ./counter { close_shop_for }
 import ./main { play }
 import ./pieces { entry }
@@ -203,6 +203,19 @@ test "a visitor finds a tune, joins without losing it, and has a copy set aside"
     tab.click("Set aside First Steps")
     expect tab.is_visible("Reserved") and not tab.is_visible("Suggested for you")
     expect counts(shop) == (2, 1, 1)
+  })
+}
+
+test "a visitor who is waiting for their code keeps the form when the last copy goes"
+    with scenarios, test_tabs {
+  play(() => {
+    (shop, bo) = (shop_with(1), joined("bo"))
+    tab = open_tab("/pieces/{shop.piece_id}")
+    tab.click("Set aside First Steps")
+    _ = ask_for_code(tab, "ann")
+    _ = bo.send(reserving(shop.edition_id))
+    wait(3s)
+    expect tab.is_visible("We've emailed you a code.")
   })
 }
 
