@@ -5,7 +5,7 @@ import server/scenarios { anonymous, kill, start }
 import ./account { ask_for_code, join_by_form, joined }
 import ./counter { close_shop_for }
 import ./main { play }
-import ./pieces { entry }
+import ./pieces { entry, ode, twinkle }
 import ./stock { Shop, first_steps, shop_with }
 
 pub fn reserving(edition_id: Str) -> ExportCall<Text> {
@@ -216,6 +216,34 @@ test "a visitor who is waiting for their code keeps the form when the last copy 
     _ = bo.send(reserving(shop.edition_id))
     wait(3s)
     expect tab.is_visible("We've emailed you a code.")
+  })
+}
+
+type Meanwhile = sold | made_harder | edition_removed | tune_corrected | piece_removed
+
+test "whatever the seller does meanwhile, a visitor can finish joining" with scenarios, test_tabs {
+  set_time_limit(5m)
+  is_searching = each(true, false)
+  meanwhile = each(Meanwhile.sold, :made_harder, :edition_removed, :tune_corrected, :piece_removed)
+  play(() => {
+    shop = shop_with(1)
+    tab = open_tab(if is_searching { "/?tune=SUUSDDDD" } else { "/pieces/{shop.piece_id}" })
+    tab.type("My level", "easy")
+    tab.click("Set aside First Steps")
+    code = ask_for_code(tab, "ann")
+    match meanwhile {
+      :sold => shop.seller.send(Server.stock.sell_one(shop.edition_id))
+      :made_harder => shop.change_to(Description { ..first_steps, level: :expert }, 1)
+      :edition_removed => shop.seller.send(Server.stock.remove(Seen.of(shop.stocked())))
+      :tune_corrected =>
+        _ = shop.seller.send(Server.pieces.change(shop.piece_id, Edit.of(ode, twinkle)))
+      :piece_removed => shop.seller.send(Server.pieces.remove(Seen.of(entry(shop.piece_id))))
+    }
+
+    wait(3s)
+    tab.type("Code", code)
+    tab.click("Join")
+    expect tab.is_visible("My reservations")
   })
 }
 
