@@ -8,7 +8,7 @@ import widgets/menus
 import widgets/toasts
 import ../../src/account { Me }
 import ../../src/counter
-import ./sign_in { SignInAgain }
+import ./sign_in { SignInAgain, SignInDialog }
 
 // Goes around every screen.
 pub view Layout(children: view()) {
@@ -44,6 +44,7 @@ pub view Layout(children: view()) {
     </header>
     <main class="flow"><drafts.UnsavedDrafts/>children()</main>
   </div>
+  <SignInDialog/>
   <dialog.ConfirmDialog/>
   <toasts.ToastList/>
 

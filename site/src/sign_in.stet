@@ -5,11 +5,15 @@ import ../../share/joining { anyone_may_join }
 import ../../src/account
 import ./layout { Field }
 
+var is_open = false
+
 // Opens the form over the screen, so that a visitor comes back to what they were looking at.
 pub view SignInButton(children: view(), ...button) {
-  var is_open = false
-
   <button on.click={@is_open = true} ...>children()</button>
+}
+
+// The layout draws this, since a change to the shop can take away the button that opened it.
+pub view SignInDialog() {
   if @is_open {
     <dialog.Dialog aria-label="Sign in or join" class="sign-in-dialog" on.close={@is_open = false}>
       <SignInForm/>
