@@ -264,6 +264,22 @@ test "of two customers who both see the last copy, the slower is told that it's 
   })
 }
 
+test "a customer who has reserved a piece isn't suggested it, even on a slow connection"
+    with scenarios, test_tabs {
+  play(() => {
+    (shop, ann) = (shop_with(2), joined("ann"))
+    _ = ann.send(reserving(shop.edition_id))
+    tab = ann.open_tab("/pieces/{shop.piece_id}")
+    tab.type("I play", "piano")
+    tab.type("My level", "easy")
+    tab.click("Catalog")
+    tab.set_network(:late_reply(5s), only: "/_calls/reservations/holdings")
+    tab.click("Ode to Joy")
+    expect tab.is_visible("First Steps") and not tab.is_visible("Suggested for you")
+    expect becomes_true(10s, () => tab.is_visible("Reserved"))
+  })
+}
+
 test "a copy is reserved once, whatever the network does" with scenarios, test_tabs {
   play(() => {
     shop = shop_with(3)
