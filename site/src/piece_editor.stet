@@ -31,7 +31,15 @@ view NewPieceScreen() at "/new-piece" in Layout {
     <PieceFields piece={edit @draft} composers={@composers}/>
     <drafts.Autosave name="piece"/>
     <footer>
-      <button type="button" on.click={form.reset(); router.push("/pieces")}>"Cancel"</button>
+      <button
+        type="button"
+        on.click={
+          form.reset()
+          router.push("/pieces")
+        }
+      >
+        "Cancel"
+      </button>
       <button class="primary">"Add to the catalog"</button>
     </footer>
   </form>
@@ -56,7 +64,15 @@ view EditPieceScreen(id: Text) at "/pieces/{id}/edit" in Layout {
     <PieceFields piece={edit @draft} composers={@composers}/>
     <drafts.Autosave name="piece"/>
     <footer>
-      <button type="button" on.click={form.reset(); router.push("/pieces/{id}")}>"Cancel"</button>
+      <button
+        type="button"
+        on.click={
+          form.reset()
+          router.push("/pieces/{id}")
+        }
+      >
+        "Cancel"
+      </button>
       <button class="primary">"Save"</button>
     </footer>
   </form>
