@@ -13,7 +13,7 @@ import ./sign_in { SignInButton }
 pub view PlayableOffers(offers: [Offer]) {
   live playable = player.current.playable(offers)
   live holdings = Server.reservations.holdings()
-  live suggested = player.current.suggestion(offers, @holdings?.edition_ids else [])
+  live suggested = player.current.suggestion(offers, @holdings)
 
   if @playable.is_empty() {
     <p class="muted">

@@ -1,6 +1,7 @@
 // Which editions a customer can play, and which of those to suggest.
 import json { Json }
 import ../../share/editions { Description, Instrument, Level, Offer }
+import ../../src/reservations { Holdings }
 
 // Each is none until the customer has said.
 pub data Player { instrument: Instrument? = none, level: Level? = none }
@@ -31,11 +32,12 @@ pub fn Player.others(self, offers: [Offer]) -> List<Offer> {
 
 // Of the editions in stock that they can play, this is the closest to their level, and then the
 // cheapest. Nothing is suggested to someone who hasn't said both what they play and how well, or
-// who has already reserved one of these.
-pub fn Player.suggestion(self, offers: [Offer], reserved_ids: [Text]) -> Offer? {
+// who has already reserved one of these. `holdings` is none until the server has said.
+pub fn Player.suggestion(self, offers: [Offer], holdings: Holdings?) -> Offer? {
   spec wants_one = @instrument is not none
     and @level is not none
-    and every offer in offers { not reserved_ids.has(offer.id) }
+    and holdings is some(known)
+    and every offer in offers { not known.edition_ids.has(offer.id) }
   claim (result is not none) == (wants_one and any offer in offers { would_do(self, offer) })
   claim if result is some(best) { @playable(offers).has(best) and would_do(self, best) }
   claim if result is some(best) {
@@ -45,6 +47,7 @@ pub fn Player.suggestion(self, offers: [Offer], reserved_ids: [Text]) -> Offer? 
   }
 
   if @instrument is none or @level is none { return none }
+  reserved_ids = holdings?.edition_ids else []
   if offers.any(offer => reserved_ids.has(offer.id)) { return none }
   in_stock = @playable(offers).filter(offer => offer.available > 0)
   in_stock.min_by(offer => (-offer.description.level.difficulty, offer.description.price.units))
