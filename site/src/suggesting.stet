@@ -47,7 +47,7 @@ pub fn Player.suggestion(self, offers: [Offer], holdings: Holdings?) -> Offer? {
   }
 
   if @instrument is none or @level is none { return none }
-  reserved_ids = holdings?.edition_ids else []
+  reserved_ids = try holdings?.edition_ids
   if offers.any(offer => reserved_ids.has(offer.id)) { return none }
   in_stock = @playable(offers).filter(offer => offer.available > 0)
   in_stock.min_by(offer => (-offer.description.level.difficulty, offer.description.price.units))
