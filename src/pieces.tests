@@ -182,6 +182,22 @@ test "notes for a piece that someone else removes can still be read" with scenar
   })
 }
 
+test "no-break spaces in pasted text are taken as spaces" with scenarios, test_tabs {
+  set_time_limit(120s)
+  play(() => {
+    seller = signed_in("admin")
+    _ = seller.send(Server.pieces.add(ode))
+    tab = seller.open_tab("/new-piece")
+    tab.type("Title", "\u{a0}Scale")
+    tab.type("Composer", "Beethoven\u{a0}")
+    tab.type("Notes as text", "C4\u{a0}D4 E4 F4 G4 A4 B4 C5\u{a0}")
+    expect tab.texts(css(".note-count")) == ["8 so far. Enter 8 to 40."]
+    tab.click("Add to the catalog")
+    expect seller.send(Server.catalog.list()).map(it => it.title) == ["Ode to Joy", "Scale"]
+    expect seller.send(Server.pieces.composers()) == ["Beethoven"]
+  })
+}
+
 test "mistyped notes are explained, and what was typed stays" with scenarios, test_tabs {
   set_time_limit(120s)
   play(() => {
