@@ -1,5 +1,6 @@
 // Notes as a seller types them, such as "G4/8 G4/8 G4/8 Eb4/2". Each has a letter, perhaps # or b,
 // and an octave. It's a quarter note unless a slash gives another length, and a dot may follow.
+import unicode
 import ./notes { Accidental, Length, Letter, Note, Octave, Opening, max_notes, min_notes }
 
 pub type Mistake = unreadable(word: Text) | too_few(count: Int) | too_many(count: Int)
@@ -14,7 +15,7 @@ pub fn Mistake.message(self) -> Text {
 
 pub fn read_opening(text: Str) -> Opening {
   var opening = List<Note>()
-  for word in text.words() {
+  for word in unicode.words(text) {
     opening.push(read_note(word) else fail Mistake.unreadable(word.first_bytes(20)))
   }
 

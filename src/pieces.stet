@@ -1,5 +1,6 @@
 // How a seller enters, corrects and removes pieces.
 import calls { Edit, Seen }
+import unicode
 import server/backend { Staff, Tx }
 import ../share/notation
 import ./catalog
@@ -18,7 +19,7 @@ fn Details.to_piece(self) -> Piece {
     fail calls.invalid(mistake.message(), field: "notes")
   }
 
-  Piece { title: @title.trim(), composer: @composer.trim(), opening }
+  Piece { title: unicode.trim(@title), composer: unicode.trim(@composer), opening }
 }
 
 export query to_edit(_: Staff, db: State, id: Text) -> Details { Details(db.piece(id)) }

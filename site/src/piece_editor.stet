@@ -4,6 +4,7 @@ import drafts
 import editing { Draft }
 import icons { Icon }
 import router
+import unicode
 import ../../share/notation
 import ../../share/notes { Note, max_notes, min_notes }
 import ../../src/pieces { Details }
@@ -91,7 +92,7 @@ view PieceFields(edit piece: Draft<Details>, composers: [Text]) {
 
 // The text is what's saved. The piano adds to it, and the staff draws what can be read of it.
 view OpeningField(edit typed: Draft<Text>) {
-  live words: List<Text> = @typed.text().words().list().map(word => Text(word))
+  live words: List<Text> = unicode.words(@typed.text()).map(word => Text(word))
   live tune = @words.filter_map(word => notation.read_note(word))
   live playing = sound.playback(@tune)
   live unreadable = @words.first_where(word => notation.read_note(word) is none)
