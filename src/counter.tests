@@ -2,7 +2,7 @@ import calls { Seen }
 import tasks
 import test_tabs { becomes_true, css }
 import server/scenarios { wait }
-import ./account { joined, signed_in }
+import ./account { joined, joined_as, signed_in }
 import ./main { play }
 import ./people { invited }
 import ./pieces { entry }
@@ -173,5 +173,21 @@ test "the counter's buttons fit on a phone" with scenarios, test_tabs {
     tab.resize(390, 800)
     button = tab.bounding_box("Put back: ann's Ode to Joy")
     expect button.x + button.width <= 390.0
+  })
+}
+
+test "one customer's long name doesn't push the counter's buttons off the screen"
+    with scenarios, test_tabs {
+  set_time_limit(120s)
+  play(() => {
+    shop = shop_with(2)
+    for customer in [joined("ann"), joined_as("wu", "W".repeat(100))] {
+      _ = customer.send(reserving(shop.edition_id))
+    }
+
+    tab = shop.seller.open_tab("/counter")
+    tab.resize(1280, 800)
+    button = tab.bounding_box("Put back: ann's Ode to Joy")
+    expect button.x + button.width <= 1280.0
   })
 }
