@@ -1,11 +1,12 @@
-import calls { Seen }
+import calls { Edit, Seen }
 import tasks
 import test_tabs { becomes_true, css }
 import server/scenarios { wait }
+import ../share/editions { Description }
 import ./account { joined, joined_as, signed_in }
 import ./main { play }
 import ./people { invited }
-import ./pieces { entry }
+import ./pieces { entry, ode }
 import ./reservations { counts, reserving }
 import ./stock { shop_with }
 
@@ -189,5 +190,24 @@ test "one customer's long name doesn't push the counter's buttons off the screen
     tab.resize(1280, 800)
     button = tab.bounding_box("Put back: ann's Ode to Joy")
     expect button.x + button.width <= 1280.0
+  })
+}
+
+test "the counter's buttons fit even if every text is as long and wide as it may be"
+    with scenarios, test_tabs {
+  set_time_limit(120s)
+  play(() => {
+    (shop, description) = (shop_with(1), Description { name: "W".repeat(100), price: 9_999.99 })
+    longest = pieces.Details { ..ode, title: "W".repeat(120) }
+    _ = shop.seller.send(Server.pieces.change(shop.piece_id, Edit.of(ode, longest)))
+    shop.change_to(description, 1)
+    customer = joined_as("w".repeat(64), "W".repeat(100))
+    _ = customer.send(Server.reservations.reserve(shop.edition_id, Seen.of(description)))
+    tab = shop.seller.open_tab("/counter")
+    for width in [390, 800, 1024, 1280] {
+      tab.resize(width, 800)
+      button = tab.bounding_box(css("td button", text: "Put back"))
+      expect button.x + button.width <= F64(width)
+    }
   })
 }
