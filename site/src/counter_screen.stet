@@ -49,7 +49,7 @@ view PastTickets() {
 
 view TicketTable(tickets: List<Ticket>?, pile: Pile) {
   live columns = [
-    data_table.column("customer", "Customer", also_shows: ["email"]),
+    data_table.column("customer", "Customer", cell_class: "wrap", also_shows: ["email"]),
     data_table.column("terms.title", "Piece", cell_class: "wrap", also_shows: [
       "terms.description.name",
     ]),
@@ -70,10 +70,10 @@ view TicketCell(ticket: Ticket, field: Str) {
   live edition = ticket.terms.description
 
   match field {
-    "customer" => <div>
+    "customer" => <div class="free-text">
       <strong class="customer">{ticket.customer}</strong><small>{ticket.email}</small>
     </div>
-    "terms.title" => <div>
+    "terms.title" => <div class="free-text">
       <a href="/pieces/{ticket.terms.piece_id}">{ticket.terms.title}</a>
       <small>"{@edition.name} · {@edition.instrument.label} · {@edition.level.label}"</small>
     </div>
