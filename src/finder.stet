@@ -164,6 +164,37 @@ pub proof fn a_closer_piece_is_never_listed_later(
     <= slips.fewest(presses, contour.of(later.found[j].entry.opening), 0, 0)
 }
 
+spec fn is_in_id_order(pieces: [(Text, Piece)]) -> Bool {
+  every i in 0..pieces.size {
+    every j in 0..i { pieces[j].0 < pieces[i].0 }
+  }
+}
+
+pub proof fn saved_pieces_are_in_id_order(db: State) { claim is_in_id_order(db.pieces.entries()) }
+
+pub proof fn a_tie_goes_to_the_piece_checked_further_and_then_the_lower_id(
+  pieces: [(Text, Piece)],
+  presses: [Step],
+  one: Results,
+  i: Size,
+  later: Results,
+  j: Size,
+) {
+  require is_in_id_order(pieces)
+  require is_page(one, one.page, pieces, presses) and i < one.found.size
+  require is_page(later, later.page, pieces, presses) and j < later.found.size
+  require one.page < later.page or (one.page == later.page and i < j)
+  claim wins_any_tie(one.found[i].entry, later.found[j].entry, presses)
+}
+
+spec fn wins_any_tie(a: Entry, b: Entry, presses: [Step]) -> Bool {
+  (tune_a, tune_b) = (contour.of(a.opening), contour.of(b.opening))
+  (checked_a, checked_b) = (min(presses.size, tune_a.size), min(presses.size, tune_b.size))
+  slips.fewest(presses, tune_a, 0, 0) != slips.fewest(presses, tune_b, 0, 0)
+    or checked_a > checked_b
+    or (checked_a == checked_b and a.id < b.id)
+}
+
 // The titles may change too, since a title can name its key.
 pub proof fn key_never_affects_a_page(
   pieces: [(Text, Piece)],
