@@ -34,6 +34,11 @@ pub data Entry {
 }
 
 export query one(db: State, id: Text) -> Entry by anyone {
+  claim succeeds == (db.pieces.row(id) is not none)
+  claim if succeeds {
+    db.pieces.row(id) is some(saved) and shows(result, (id, saved))
+  }
+
   claim if succeeds { are_offers_for(result.offers, db, id) }
 
   entry_for(db, id)
