@@ -70,10 +70,10 @@ spec fn byte_for(step: Step) -> u8 {
 
 // Whether the page could have written this.
 spec fn is_written(text: Str) -> Bool {
-  text.size <= max_presses and text.bytes.all(it => it is 'U' | 'S' | 'D')
+  text.size <= 60 and text.bytes.all(it => it is 'U' | 'S' | 'D')
 }
 
 pub proof fn reads_back(presses: [Step]) {
-  require presses.size <= max_presses
+  require presses.size <= 60
   claim read(write(presses)) == presses
 }
