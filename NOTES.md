@@ -3,6 +3,10 @@
 ## Open questions
 The brief leaves these open. Each says what the app does until the owner decides otherwise.
 
+- **May a seller rewrite an edition that someone has reserved?** Yes. She can change its name, instrument and level, or its piece's title and notes, and nothing warns her. The customer and the counter still see the old terms, so someone who reserved a piano edition could be handed one for violin. The alternative is to refuse all but a new price or count until it's put back, which would also hold up correcting a typo.
+- **Can one person hold more than five copies?** Yes, with several accounts. The limits are for each account, and ann+1@… and ann+2@… count as two, so one mailbox could reserve the whole shop or crowd the counter's past list. A seller would have to disable each account, and put back each copy, since disabling frees none. The alternative is to invite customers (share/joining.stet), or to hold a copy only once a seller agrees.
+- **Is 20 cancellations a day enough?** It's a guess at more than any real customer needs. It's set in src/reservations.stet, and the rule in src/state.stet allows five more.
+- **Should a short exact match beat a long one with a slip?** It does. After 20 presses, a piece of 8 notes that fits the first 7 is listed first as an “Exact match”, above one that fits 19 of the 20. Entering longer openings avoids that. The alternative is to rank by how many presses fit.
 - **Is there a press for the first note?** No. It has no note before it to be higher or lower than, so the page draws it and asks about the second.
 - **May a customer start in the middle of a tune?** No. Presses are compared with a piece from its first note. To make a later theme findable, enter it as a piece of its own.
 - **Does "at his level" include easier editions?** Yes. He's shown editions at his level or below, and the hardest one that's in stock is suggested.
