@@ -1,5 +1,5 @@
 import calls { Edit }
-import test_tabs { css, open_tab, wait }
+import test_tabs { BrowserTab, css, open_tab, wait }
 import server/scenarios { anonymous }
 import ./account { signed_in }
 import ./catalog { for_each_note }
@@ -112,6 +112,58 @@ test "a visitor narrows the list with the buttons and the keys" with scenarios, 
     expect tab.texts(css(".more")) == ["See all 6 editions", "See all 5 editions"]
     tab.click("Start over")
     expect tab.is_visible("18 pieces to choose from")
+  })
+}
+
+const short_study = Details {
+  title: "Short Study",
+  composer: "Anon",
+  notes: "C4 C4 D4 E4 E4 D4 C4 D4",
+}
+
+// Returns the id of Short Study, which is entered after the samples.
+fn load_samples_and_short_study() -> Text {
+  seller = signed_in("admin")
+  seller.send(Server.sample.load())
+  seller.send(Server.pieces.add(short_study))
+}
+
+// Gives each result's title and verdict, in order.
+fn verdicts(tab: BrowserTab) -> List<Text> {
+  (titles, badges) = (tab.texts(css("h3")), tab.texts(css(".verdict")))
+  List.filled_by(titles.size, i => "{titles[i]}: {badges[i]}")
+}
+
+test "a long match with a slip beats a short one with none, in any key" with scenarios, test_tabs {
+  play(() => {
+    (id, tab) = (load_samples_and_short_study(), open_tab("/?tune=SUUSDDUDSUUSDS"))
+    listed: List<Text> = ["Ode to Joy: 1 slip", "Short Study: First 7 presses match"]
+    expect verdicts(tab) == listed
+    in_f = Details { ..short_study, notes: "F4 F4 G4 A4 A4 G4 F4 G4" }
+    _ = signed_in("admin").send(Server.pieces.change(id, Edit.of(short_study, in_f)))
+    tab.reload()
+    expect verdicts(tab) == listed
+  })
+}
+
+test "fewer slips win a tie in the score, until one more press breaks it"
+    with scenarios, test_tabs {
+  play(() => {
+    (_, tab) = (load_samples_and_short_study(), open_tab("/?tune=SUUSDDUDSUU"))
+    expect verdicts(tab) == ["Short Study: First 7 presses match", "Ode to Joy: 1 slip"]
+    tab.click("Same")
+    expect verdicts(tab) == ["Ode to Joy: 1 slip", "Short Study: First 7 presses match"]
+  })
+}
+
+test "a match is exact if every press was compared, and none slipped" with scenarios, test_tabs {
+  play(() => {
+    (_, tab) = (load_samples_and_short_study(), open_tab("/?tune=SUUSDDU"))
+    expect verdicts(tab) == ["Short Study: Exact match", "Ode to Joy: 1 slip"]
+    tab.visit("/?tune=SUUSDDDDSUUSDS")
+    expect verdicts(tab) == ["Ode to Joy: Exact match", "Short Study: 1 slip"]
+    tab.click("Up")
+    expect verdicts(tab) == ["Ode to Joy: First 14 presses match", "Short Study: 1 slip"]
   })
 }
 
