@@ -6,7 +6,10 @@ import ./ranking { Match }
 import ./slips { Mark }
 import ./state { Piece, State }
 
-pub data Found { entry: Entry, rank: Int, marks: List<Mark> }
+// `matches_first` is for a piece whose opening ran out before the presses did, with no slip.
+pub type Verdict = exact | matches_first(presses: Int) | slipped(slips: Int)
+
+pub data Found { entry: Entry, rank: Int, verdict: Verdict, marks: List<Mark> }
 
 // One page of the `total` pieces that were found. Pages are numbered from 1.
 pub data Results { found: List<Found>, total: Size, page: Size, page_count: Size }
@@ -42,10 +45,15 @@ export query search(db: State, presses: Text, page: Int) -> Results by anyone {
 
     (id, piece) = pieces[matches[index].position]
     marks = slips.explain(steps, contour.of(piece.opening))
-    results.found.push(Found { entry: catalog.entry_for(db, id), rank: index + 1, marks })
+    verdict = verdict_on(matches[index])
+    results.found.push(Found { entry: catalog.entry_for(db, id), rank: index + 1, verdict, marks })
   }
 
   results
+}
+
+fn verdict_on(found: Match) -> Verdict {
+  if found.slips > 0 { :slipped(found.slips) } else { :exact }
 }
 
 // ## What a page has to hold
@@ -65,7 +73,19 @@ spec fn is_page(results: Results, asked: Int, pieces: [(Text, Piece)], presses: 
 }
 
 spec fn is_result_for(found: Found, row: (Text, Piece), presses: [Step]) -> Bool {
-  shows(found.entry, row) and slips.explains(found.marks, presses, contour.of(row.1.opening))
+  tune = contour.of(row.1.opening)
+  shows(found.entry, row)
+    and slips.explains(found.marks, presses, tune)
+    and is_fair(found.verdict, presses, tune)
+}
+
+spec fn is_fair(verdict: Verdict, presses: [Step], tune: [Step]) -> Bool {
+  slip_count = slips.fewest(presses, tune, 0, 0)
+  match verdict {
+    :exact => slip_count == 0 and presses.size <= tune.size
+    :matches_first(count) => slip_count == 0 and count == tune.size < presses.size
+    :slipped(count) => count == slip_count > 0
+  }
 }
 
 spec fn openings(pieces: [(Text, Piece)]) -> [Opening] { pieces.map(((_, piece)) => piece.opening) }
@@ -149,7 +169,7 @@ pub proof fn no_piece_is_listed_twice(
   claim if one.found[i].entry.id == other.found[j].entry.id { one.page == other.page and i == j }
 }
 
-pub proof fn a_closer_piece_is_never_listed_later(
+pub proof fn a_piece_is_never_listed_below_a_lower_score(
   pieces: [(Text, Piece)],
   presses: [Step],
   one: Results,
@@ -160,8 +180,29 @@ pub proof fn a_closer_piece_is_never_listed_later(
   require is_page(one, one.page, pieces, presses) and i < one.found.size
   require is_page(later, later.page, pieces, presses) and j < later.found.size
   require one.page < later.page or (one.page == later.page and i < j)
-  claim slips.fewest(presses, contour.of(one.found[i].entry.opening), 0, 0)
-    <= slips.fewest(presses, contour.of(later.found[j].entry.opening), 0, 0)
+  claim score(one.found[i].entry, presses) >= score(later.found[j].entry, presses)
+
+  // Whatever a slip costs, nothing may push down a piece that fits all that was remembered.
+  claim if later.found[j].verdict is :exact { one.found[i].verdict is :exact }
+}
+
+spec fn score(entry: Entry, presses: [Step]) -> Int {
+  min(presses.size, entry.opening.size - 1) - 4 * slips_from(entry, presses)
+}
+
+spec fn slips_from(entry: Entry, presses: [Step]) -> Int {
+  slips.fewest(presses, contour.of(entry.opening), 0, 0)
+}
+
+pub proof fn an_exact_match_begins_with_every_press(
+  verdict: Verdict,
+  presses: [Step],
+  tune: [Step],
+) {
+  require is_fair(verdict, presses, tune)
+  claim (verdict is :exact) == (presses.size <= tune.size and tune[..presses.size] == presses)
+
+  slips.no_mistake_is_no_slip(presses, tune, 0, 0)
 }
 
 spec fn is_in_id_order(pieces: [(Text, Piece)]) -> Bool {
@@ -172,7 +213,7 @@ spec fn is_in_id_order(pieces: [(Text, Piece)]) -> Bool {
 
 pub proof fn saved_pieces_are_in_id_order(db: State) { claim is_in_id_order(db.pieces.entries()) }
 
-pub proof fn a_tie_goes_to_the_piece_checked_further_and_then_the_lower_id(
+pub proof fn a_tie_goes_to_fewer_slips_and_then_the_lower_id(
   pieces: [(Text, Piece)],
   presses: [Step],
   one: Results,
@@ -188,11 +229,9 @@ pub proof fn a_tie_goes_to_the_piece_checked_further_and_then_the_lower_id(
 }
 
 spec fn wins_any_tie(a: Entry, b: Entry, presses: [Step]) -> Bool {
-  (tune_a, tune_b) = (contour.of(a.opening), contour.of(b.opening))
-  (checked_a, checked_b) = (min(presses.size, tune_a.size), min(presses.size, tune_b.size))
-  slips.fewest(presses, tune_a, 0, 0) != slips.fewest(presses, tune_b, 0, 0)
-    or checked_a > checked_b
-    or (checked_a == checked_b and a.id < b.id)
+  score(a, presses) != score(b, presses)
+    or slips_from(a, presses) < slips_from(b, presses)
+    or (slips_from(a, presses) == slips_from(b, presses) and a.id < b.id)
 }
 
 // The titles may change too, since a title can name its key.

@@ -10,7 +10,7 @@ pub data Match { position: Size, slips: Int, compared: Size }
 
 // The list is never cut short, since the right piece could be last among many that are as close.
 pub fn search(presses: [Step], openings: [Opening]) -> List<Match> {
-  claim every i in 1..result.size { result[i - 1].slips <= result[i].slips }
+  claim every i in 1..result.size { comes_before(result[i - 1], result[i]) }
 
   rank(presses, openings.map(opening => contour.of(opening)))
 }
@@ -61,10 +61,11 @@ pub spec fn is_close_enough(presses: [Step], tune: [Step]) -> Bool {
   slip_count <= 1 or (5 * slip_count <= presses.size and 5 * slip_count <= tune.size)
 }
 
-// Fewer slips come first, then the piece that was checked further, and then the older.
+// The higher score comes first, then fewer slips, and then the older piece.
 spec fn comes_before(a: Match, b: Match) -> Bool {
+  (score_a, score_b) = (a.compared - 4 * a.slips, b.compared - 4 * b.slips)
+  if score_a != score_b { return score_a > score_b }
   if a.slips != b.slips { return a.slips < b.slips }
-  if a.compared != b.compared { return a.compared > b.compared }
   a.position < b.position
 }
 

@@ -19,9 +19,12 @@ pub view MatchCard(found: Found) {
         <p>{@entry.composer}</p>
       </hgroup>
       if not found.marks.is_empty() {
-        match @report.slips.size {
-          0 => <span class="badge success verdict">"Exact match"</span>
-          count => <span class="badge warning verdict">{count.with_noun("slip", "slips")}</span>
+        match found.verdict {
+          :exact => <span class="badge success verdict">"Exact match"</span>
+          :matches_first(count) => <span class="badge verdict">"First {count} presses match"</span>
+          :slipped(count) => <span class="badge warning verdict">
+            {count.with_noun("slip", "slips")}
+          </span>
         }
       }
       <ListenButton playing={@playing} title={@entry.title}/>
