@@ -6,7 +6,6 @@ The brief leaves these open. Each says what the app does until the owner decides
 - **May a seller rewrite an edition that someone has reserved?** Yes. She can change its name, instrument and level, or its piece's title and notes, and nothing warns her. The customer and the counter still see the old terms, so someone who reserved a piano edition could be handed one for violin. The alternative is to refuse all but a new price or count until it's put back, which would also hold up correcting a typo.
 - **Can one person hold more than five copies?** Yes, with several accounts. The limits are for each account, and ann+1@… and ann+2@… count as two, so one mailbox could reserve the whole shop or crowd the counter's past list. A seller would have to disable each account, and put back each copy, since disabling frees none. The alternative is to invite customers (share/joining.stet), or to hold a copy only once a seller agrees.
 - **Is 20 cancellations a day enough?** It's a guess at more than any real customer needs. It's set in src/reservations.stet, and the rule in src/state.stet allows five more.
-- **Should a short exact match beat a long one with a slip?** It does. After 20 presses, a piece of 8 notes that fits the first 7 is listed first as an “Exact match”, above one that fits 19 of the 20. Entering longer openings avoids that. The alternative is to rank by how many presses fit.
 - **Is there a press for the first note?** No. It has no note before it to be higher or lower than, so the page draws it and asks about the second.
 - **May a customer start in the middle of a tune?** No. Presses are compared with a piece from its first note. To make a later theme findable, enter it as a piece of its own.
 - **Does "at his level" include easier editions?** Yes. He's shown editions at his level or below, and the hardest one that's in stock is suggested.
@@ -23,7 +22,8 @@ The brief leaves these open. Each says what the app does until the owner decides
 ### Finding a tune
 - The key that a piece is written in never affects its rank.
 - One wrong, missing or extra press never drops the right piece from the results.
-- A closer match is never listed below a worse one.
+- A piece is never listed below one with a lower score.
+- A result says “Exact match” only if every press was compared, and none slipped.
 - Each piece that's close enough is on exactly one page of the results, and no other piece is on any.
 - A suggested edition is never too hard for me, for another instrument, or out of stock.
 
@@ -41,7 +41,9 @@ The brief leaves these open. Each says what the app does until the owner decides
 - An opening has 8 to 40 notes, and a search has up to 60 presses.
 - Presses that go on past the notes that the seller entered don't count as slips.
 - One slip is always allowed. With 10 presses to compare it's two, with 15 three, and so on.
-- Of two pieces with as many slips, the one that more presses could be compared with comes first, and then the one that was entered first. Titles don't break ties, since a title can name a key.
+- A piece's score is the number of presses compared, less four for each slip. The number compared is the smaller of the number of presses and one less than the number of notes. Customers aren't shown the score.
+- A result with no slip whose opening ran out says “First 7 presses match”, with its own number.
+- Of two pieces with the same score, the one with fewer slips comes first, and then the one that was entered first. Titles don't break ties, since a title can name a key.
 - Of two editions that suit a customer equally, the cheaper is suggested.
 - Choosing only an instrument, or only a level, narrows the editions by that alone. A piece's screen lists the rest under “Other editions”.
 - Nothing is suggested until a customer has chosen both an instrument and a level, or while they have an edition of that piece reserved. Those choices are kept on the device, and not with the account.

@@ -45,15 +45,16 @@ export query search(db: State, presses: Text, page: Int) -> Results by anyone {
 
     (id, piece) = pieces[matches[index].position]
     marks = slips.explain(steps, contour.of(piece.opening))
-    verdict = verdict_on(matches[index])
+    verdict = verdict_on(matches[index], steps.size)
     results.found.push(Found { entry: catalog.entry_for(db, id), rank: index + 1, verdict, marks })
   }
 
   results
 }
 
-fn verdict_on(found: Match) -> Verdict {
-  if found.slips > 0 { :slipped(found.slips) } else { :exact }
+fn verdict_on(found: Match, press_count: Size) -> Verdict {
+  if found.slips > 0 { return :slipped(found.slips) }
+  if found.compared == press_count { :exact } else { :matches_first(found.compared) }
 }
 
 // ## What a page has to hold

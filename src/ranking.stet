@@ -8,6 +8,8 @@ import ./slips
 // enough to be compared with.
 pub data Match { position: Size, slips: Int, compared: Size }
 
+fn Match.score(self) -> Int { @compared - 4 * @slips }
+
 // The list is never cut short, since the right piece could be last among many that are as close.
 pub fn search(presses: [Step], openings: [Opening]) -> List<Match> {
   claim every i in 1..result.size { comes_before(result[i - 1], result[i]) }
@@ -49,7 +51,7 @@ fn rank(presses: [Step], tunes: [List<Step>]) -> List<Match> {
     if found.slips <= slips_allowed(found.compared) { matches.push(found) }
   }
 
-  matches.sort_by(found => (found.slips, -found.compared))
+  matches.sort_by(found => (-found.score(), found.slips))
   matches
 }
 

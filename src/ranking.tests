@@ -8,8 +8,14 @@ test "closer tunes come first, and distant ones are left out" {
   expect order("UUDDSUUDDS", ["UUDSSUUSDS", "DDUUSDDUUS", "UUDDSUUSDS", "UUDDSUUDDS"]) == [3, 2, 0]
 }
 
-test "a tie goes to the tune that was checked further, and then to the older" {
+test "of tunes with as many slips, the one checked further comes first, and then the older" {
   expect order("UDUDUDUDU", ["UDUDUDU", "UDUDUDUDU", "UDUDUDUDUDUD"]) == [1, 2, 0]
+}
+
+test "a slip costs as much as four presses, and fewer slips win a tie" {
+  with_a_slip = "UUUDUUUUUUUU"  // Its score is 12 - 4.
+  expect order("U".repeat(12), ["UUUUUUU", with_a_slip]) == [1, 0]
+  expect order("U".repeat(12), [with_a_slip, "UUUUUUUU"]) == [1, 0]
 }
 
 test "a second slip is only allowed from ten presses on" {
