@@ -3,6 +3,8 @@ import server/scenarios { TestClient }
 import ./account { joined, signed_in }
 import ./main { play }
 import ./pieces { entry, ode, twinkle }
+import ./sample { sample_shop }
+import ./counter
 
 pub const first_steps = Description {
   name: "First Steps",
@@ -111,6 +113,38 @@ test "a seller adds an edition, restocks it, sells one and removes it" with scen
     expect tab.texts(css("td"))[4] == "5"
     for button in ["Change Urtext", "Remove edition", "Remove"] { tab.click(button) }
     expect tab.is_visible("Add the editions that you stock, so that customers can reserve them.")
+  })
+}
+
+test "while a copy is reserved, a seller can change its price but not its instrument or level"
+    with scenarios, test_tabs {
+  set_time_limit(120s)
+  play(() => {
+    (shop, ann, name) = (sample_shop(), joined("ann"), "First Steps at the Piano")
+    (tab, saved) = (shop.seller.open_tab("/pieces/{shop.piece_id}"), shop.stocked(name).details)
+    for button in ["Change {name}", "Edit or restock"] { tab.click(button) }
+    id = shop.reserve(ann, name)
+
+    tab.type("Price in USD", "5.00")
+    for (instrument, level) in [("violin", "beginner"), ("piano", "easy")] {
+      tab.type("For", instrument)
+      tab.type("Difficulty", level)
+      tab.click("Save")
+      expect shop.stocked(name).details == saved
+      expect tab.has_text(css("dialog"), "first hand over or put back the reserved copies")
+    }
+
+    tab.type("Difficulty", "beginner")
+    tab.click("Save")
+    expect shop.stocked(name).details.description
+      == Description { ..saved.description, price: 5.00 }
+    expect ann.open_tab("/reservations").is_visible("To pay when you collect: $4.50")
+
+    shop.seller.send(Server.counter.put_back(id))
+    for button in ["Change {name}", "Edit or restock"] { tab.click(button) }
+    tab.type("For", "violin")
+    tab.click("Save")
+    expect shop.stocked(name).details.description.instrument is :violin
   })
 }
 
