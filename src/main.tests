@@ -36,6 +36,7 @@ type Action =
   | put_back(Few)
   | sell
   | restock(copies: Few, cents: Few)
+  | rewrite(is_renamed: Bool, is_for_violin: Bool, is_easy: Bool)
   | restart
 
 type Actions = List<Action> where it.size <= 16
@@ -68,12 +69,27 @@ fn Model.act(edit self, shop: Shop, clients: [TestClient], action: Action) {
       expect shop.seller.send(Server.stock.sell_one(shop.edition_id)) fails e and e.kind is :invalid
     }
     :restock(copies, cents) => {
-      description = Description { ..first_steps, price: Money.units(cents) }
+      description = Description { ..@description, price: Money.units(cents) }
       if copies >= open.size {
         shop.change_to(description, copies)
         (@description, @copies) = (description, copies)
       } else {
         expect shop.change_to(description, copies) fails e and e.kind is :invalid
+      }
+    }
+    :rewrite(is_renamed, is_for_violin, is_easy) => {
+      description = Description {
+        name: if is_renamed { "Second Steps" } else { "First Steps" },
+        instrument: if is_for_violin { :violin } else { :piano },
+        level: if is_easy { :easy } else { :beginner },
+        price: @description.price,
+      }
+
+      if open.is_empty() or Description { ..description, name: @description.name } == @description {
+        shop.change_to(description, @copies)
+        @description = description
+      } else {
+        expect shop.change_to(description, @copies + 1) fails e and e.kind is :invalid
       }
     }
     :restart => {
@@ -107,6 +123,7 @@ fn Model.move(edit self, client: TestClient, person: Person, back: Few, status: 
 fn Model.compare(self, shop: Shop, clients: [TestClient]) {
   open = @open()
   expect counts(shop) == (@copies, open.size, @copies - open.size)
+  expect shop.stocked().details.description == @description
   for person in Person.all {
     theirs = @holds.filter(hold => hold.person == person).reversed()
     listed = clients[Int(person)].send(Server.reservations.mine())

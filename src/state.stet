@@ -130,6 +130,13 @@ pub State is saved_state.Stored {
       tx.keeps_rule("a new reservation has the terms that were on offer", has_current_terms)
     proved require kept_terms
 
+    // This isn't an invariant, since an earlier release may have saved an edition that differs from
+    // its reservations.
+    stays_playable =
+      editions.all_changes(before.editions, (_, was, now) => keeps_reserved_music(was, now))
+    kept_music = tx.keeps_rule("a reserved edition keeps its instrument and level", stays_playable)
+    proved require kept_music
+
     // A seller may recount her shelves, but not in a change that makes or moves a reservation.
     follows_collecting = reservations.all_changes(before.reservations, (_, _, _) => false)
       or reservations.totals_match(
@@ -189,6 +196,13 @@ pub State is saved_state.Stored {
 fn changes_only_reserved(was: Edition?, now: Edition?) -> Bool {
   (some(a), some(b)) = (was, now) else return false
   a.piece_id == b.piece_id and a.description == b.description and a.copies == b.copies
+}
+
+fn keeps_reserved_music(was: Edition?, now: Edition?) -> Bool {
+  (some(a), some(b)) = (was, now) else return true
+  if a.reserved == 0 and b.reserved == 0 { return true }
+  a.description.instrument == b.description.instrument
+    and a.description.level == b.description.level
 }
 
 fn State.is_offering(self, terms: Terms) -> Bool {

@@ -173,6 +173,44 @@ test "a new reservation has the terms that were on offer" {
   expect broken_by_asking(Terms { ..terms, description: cheaper }, repriced) == rule
 }
 
+test "a reserved edition keeps its instrument and level" {
+  rule = "a reserved edition keeps its instrument and level"
+  reserved = urtext(1, reserved: 1)
+  renamed = Edition { ..reserved, description: Description { name: "Facsimile", price: 1.00 } }
+  expect broken_rule("sue", shop => shop.editions.put("urtext", copy renamed)) is none
+
+  description = each(
+    Description { ..reserved.description, instrument: :violin },
+    Description { ..reserved.description, level: :easy },
+  )
+  expect broken_rule("sue", shop => shop.editions.put("urtext", Edition {
+    ..reserved,
+    description,
+  })) == rule
+
+  // It doesn't help to hand the copy over in the same change.
+  broken = broken_rule("sue", shop => {
+    shop.reservations.put("open", reservation("ann", :collected))
+    shop.editions.put("urtext", Edition { ..urtext(0), description })
+  })
+
+  expect broken == rule
+}
+
+test "a reservation can be ended even if an earlier release rewrote its edition" {
+  description = Description { ..urtext(1).description, instrument: :violin, level: :expert }
+  var before = small_shop(1)
+  before.editions.put("urtext", Edition { ..urtext(1, reserved: 1), description })
+
+  status = each(Status.canceled, :collected, :put_back)
+  var after = copy before, tx = saved_state.fake_tx("ann", Moment.epoch(), Role.seller.rank())
+  after.reservations.put("open", reservation("ann", status))
+  left = urtext(if status is :collected { 0 } else { 1 })
+  after.editions.put("urtext", Edition { ..left, description })
+  saved_state.run_rules(before, after, edit tx)
+  expect tx.broken_rule is none
+}
+
 // Ann already has two rows in the small shop, and asks for a second copy after this many more.
 fn broken_by_asking_after(count: Int, earlier: Reservation) -> Text? {
   var before = small_shop(2), tx = saved_state.fake_tx("ann", Moment.epoch(), Role.customer.rank())
