@@ -3,7 +3,6 @@
 ## Open questions
 The brief leaves these open. Each says what the app does until the owner decides otherwise.
 
-- **May a seller rewrite an edition that someone has reserved?** Yes. She can change its name, instrument and level, or its piece's title and notes, and nothing warns her. The customer and the counter still see the old terms, so someone who reserved a piano edition could be handed one for violin. The alternative is to refuse all but a new price or count until it's put back, which would also hold up correcting a typo.
 - **Can one person hold more than five copies?** Yes, with several accounts. The limits are for each account, and ann+1@… and ann+2@… count as two, so one mailbox could reserve the whole shop or crowd the counter's past list. A seller would have to disable each account, and put back each copy, since disabling frees none. The alternative is to invite customers (share/joining.stet), or to hold a copy only once a seller agrees.
 - **Is 20 cancellations a day enough?** It's a guess at more than any real customer needs. It's set in src/reservations.stet, and the rule in src/state.stet allows five more.
 - **Is there a press for the first note?** No. It has no note before it to be higher or lower than, so the page draws it and asks about the second.
@@ -30,6 +29,7 @@ The brief leaves these open. Each says what the app does until the owner decides
 ### Stock and reservations
 - Two customers can never both reserve the last copy of an edition. The shop never promises more copies than it has.
 - A copy that's reserved for me can't be sold to someone else, counted away or removed from the catalog.
+- An edition's instrument and level never change while a copy of it is reserved.
 - Nobody reserves in my name, and no other customer can see or change my reservations.
 - Only a seller changes the catalog, or marks a copy ready, collected or put back.
 - A reservation that has ended stays ended, so no copy is collected twice.
@@ -48,6 +48,8 @@ The brief leaves these open. Each says what the app does until the owner decides
 - Choosing only an instrument, or only a level, narrows the editions by that alone. A piece's screen lists the rest under “Other editions”.
 - Nothing is suggested until a customer has chosen both an instrument and a level, or while they have an edition of that piece reserved. Those choices are kept on the device, and not with the account.
 - A copy counts as reserved as soon as it's asked for. A seller may mark it collected without first marking it ready.
+- An edit that changes a reserved edition's instrument or level is refused whole, and the seller is told to hand over or put back the copies first. Its name, price and count may still change, as may its piece's title, composer and notes.
+- A reservation whose edition was rewritten under an earlier release stays open, and can be ended as usual.
 - The counter lists every open reservation, and the last 500 that ended.
 - A customer may have five open reservations, each for one copy of a different edition.
 - A customer who has canceled 20 reservations in the last 24 hours can't make another, but can still cancel. Copies that were collected or put back don't count.

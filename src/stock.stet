@@ -40,6 +40,14 @@ export mutation add(
 export mutation change(_: Staff, edit db: State, id: Text, details: Edit<Details>) -> Details {
   saved = db.edition(id)
   Details { description, copies } = details.over(Stocked(id, saved).details)
+  is_same_music = description.instrument == saved.description.instrument
+    and description.level == saved.description.level
+  if saved.reserved > 0 and not is_same_music {
+    fail calls.invalid(
+      "To change this edition's instrument or level, first hand over or put back the reserved copies at the counter."
+    )
+  }
+
   if copies < saved.reserved {
     fail calls.invalid(
       "Customers have reserved {saved.reserved}. To go lower, first put some back at the counter.",
