@@ -10,11 +10,15 @@ import server/compression
 import server/config
 import server/earlier_pages
 import server/http
+import server/members
 import server/saved_state
 import ./people
 import ./privacy  // so that its claims are proved
 import ./routes
 import ./state { database }
+
+// An account that was disabled in any other way would keep its copies.
+claim never uses members.disable except [people.set_disabled]
 
 fn main() {
   system.private_file_modes()  // so that this machine's other users can't read what it saves

@@ -3,8 +3,9 @@ import calls { Seen }
 import server/scenarios { TestClient, kill, start }
 import ../share/editions { Description, Money }
 import ../share/status { Status }
-import ./account { joined }
+import ./account { joined, signed_in }
 import ./counter
+import ./people { id_of }
 import ./reservations { counts }
 import ./stock { Shop, first_steps, shop_with }
 
@@ -37,6 +38,7 @@ type Action =
   | sell
   | restock(copies: Few, cents: Few)
   | rewrite(is_renamed: Bool, is_for_violin: Bool, is_easy: Bool)
+  | disable_and_enable(Person)
   | restart
 
 type Actions = List<Action> where it.size <= 16
@@ -47,7 +49,7 @@ data Model { description: Description, copies: Int, holds: List<Hold> = [] }
 fn Model.open(self) -> List<Hold> { @holds.filter(hold => hold.status is :asked | :ready) }
 
 // Takes the action in both, and expects the server to accept it just if the model does.
-fn Model.act(edit self, shop: Shop, clients: [TestClient], action: Action) {
+fn Model.act(edit self, shop: Shop, edit clients: [TestClient], action: Action) {
   open = @open()
   match action {
     :reserve(person) => {
@@ -90,6 +92,21 @@ fn Model.act(edit self, shop: Shop, clients: [TestClient], action: Action) {
         @description = description
       } else {
         expect shop.change_to(description, @copies + 1) fails e and e.kind is :invalid
+      }
+    }
+    :disable_and_enable(:admin) => {
+      disabling = Server.people.set_disabled(id_of(shop.seller, "admin"), true)
+      expect shop.seller.send(disabling) fails e and e.kind is :forbidden
+    }
+    :disable_and_enable(person) => {
+      id = id_of(shop.seller, person.name)
+      for is_disabled in [true, false] {
+        shop.seller.send(Server.people.set_disabled(id, is_disabled))
+      }
+
+      clients[Int(person)] = signed_in(person.name)
+      for edit hold in @holds {
+        if hold.person == person and hold.status is :asked | :ready { hold.status = :put_back }
       }
     }
     :restart => {
@@ -143,10 +160,10 @@ test "the shop agrees with a plain list of reservations" (actions: Actions) with
   set_time_limit(5m)
   play(() => {
     shop = shop_with(2)
-    clients = [joined("ann"), joined("bo"), copy shop.seller]
+    var clients = [joined("ann"), joined("bo"), copy shop.seller]
     var model = Model { description: first_steps, copies: 2 }
     for action in [Action.reserve(:ann)] + actions {
-      model.act(shop, clients, action)
+      model.act(shop, edit clients, action)
       model.compare(shop, clients)
     }
   })

@@ -196,6 +196,19 @@ pub spec fn has_advanced(
     }
 }
 
+// Whether each of the customer's open reservations is now put back, and every other is as it was.
+pub spec fn has_put_back_all(before: State, after: State, customer_id: Str, now: Moment) -> Bool {
+  every id: Text {
+    if before.saved_reservation(id) is some(was)
+        and was.customer_id == customer_id
+        and was.status is :asked | :ready {
+      after.saved_reservation(id) == Reservation { ..was, status: :put_back, since: now }
+    } else {
+      after.saved_reservation(id) == before.saved_reservation(id)
+    }
+  }
+}
+
 // Whether the only change to the editions is that this one's counts have gone up by so much.
 spec fn moves_counts(before: State, after: State, id: Str, copies: Int, reserved: Int) -> Bool {
   (some(was), some(now)) = (before.editions.row(id), after.editions.row(id)) else return false
