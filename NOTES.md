@@ -3,7 +3,6 @@
 ## Open questions
 The brief leaves these open. Each says what the app does until the owner decides otherwise.
 
-- **Can one person hold more than five copies?** Yes, with several accounts. The limits are for each account, and ann+1@… and ann+2@… count as two, so one mailbox could reserve the whole shop or crowd the counter's past list. A seller would have to disable each account, and put back each copy, since disabling frees none. The alternative is to invite customers (share/joining.stet), or to hold a copy only once a seller agrees.
 - **Is 20 cancellations a day enough?** It's a guess at more than any real customer needs. It's set in src/reservations.stet, and the rule in src/state.stet allows five more.
 - **Is there a press for the first note?** No. It has no note before it to be higher or lower than, so the page draws it and asks about the second.
 - **May a customer start in the middle of a tune?** No. Presses are compared with a piece from its first note. To make a later theme findable, enter it as a piece of its own.
@@ -35,6 +34,7 @@ The brief leaves these open. Each says what the app does until the owner decides
 - A reservation that has ended stays ended, so no copy is collected twice.
 - I reserve at the price that I saw, which is the edition's at that moment, and it doesn't change.
 - Collecting a copy takes it out of the stock. Canceling or putting it back frees it for others, and leaves the stock as it was.
+- Disabling an account puts back all of its open reservations in the same step, whether they're to fetch or set aside, and nobody else's. Enabling it doesn't restore them. If disabling is refused, nothing is put back.
 - One account can't flood the shop's records. It adds at most 25 reservations in a day, besides those that a seller deals with.
 
 ## Other rules that a user would notice
@@ -51,6 +51,7 @@ The brief leaves these open. Each says what the app does until the owner decides
 - An edit that changes a reserved edition's instrument or level is refused whole, and the seller is told to hand over or put back the copies first. Its name, price and count may still change, as may its piece's title, composer and notes.
 - A reservation whose edition was rewritten under an earlier release stays open, and can be ended as usual.
 - The counter lists every open reservation, and the last 500 that ended.
+- Anyone may join, and the limits are for each account, so ann+1@… and ann+2@… count as two.
 - A customer may have five open reservations, each for one copy of a different edition.
 - A customer who has canceled 20 reservations in the last 24 hours can't make another, but can still cancel. Copies that were collected or put back don't count.
 - A piece that a seller is entering or correcting is kept on her device until she saves it or cancels.

@@ -61,7 +61,11 @@ fn State.reservations_of(self, customer_id: Str) -> List<(Text, Reservation)> {
   rows
 }
 
-// Only a seller's request comes with a Staff, so nobody else can be given these two lists.
+// Only a seller's request comes with a Staff, so nobody else can be given these three lists.
+pub fn State.open_ids_of(self, _: Staff, customer_id: Str) -> List<Text> {
+  @reservations_of(customer_id).filter(((_, it)) => it.status.is_open()).map(((id, _)) => id)
+}
+
 pub fn State.open_reservations(self, _: Staff) -> List<(Text, Reservation)> {
   @reservations.all_by(it => it.open).to_list()
 }

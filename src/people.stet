@@ -80,7 +80,7 @@ export mutation set_role(staff: Staff, edit _db: State, edit tx: Tx, id: Text, r
   members.set_role(edit tx, id, role.rank(), members.as_staff(staff), database)
 }
 
-// For someone who has left. They're signed out and can't sign in, and their rows stay.
+// For someone who has left. They're signed out and can't sign in, and their copies are put back.
 export mutation set_disabled(
   staff: Staff,
   edit db: State,
@@ -93,6 +93,7 @@ export mutation set_disabled(
 
   if is_disabled {
     members.disable(edit tx, id, members.as_staff(staff), database)
+    reservations.put_back_all(edit db, staff, id, tx.now)
   } else {
     members.enable(edit tx, id, members.as_staff(staff), database)
   }

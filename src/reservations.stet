@@ -1,6 +1,6 @@
 // How a customer has a copy set aside, and changes their mind.
 import calls { Seen }
-import server/backend { Tx, User }
+import server/backend { Staff, Tx, User }
 import ../share/editions { Description }
 import ../share/status { Status }
 import ./roles { Role }
@@ -169,6 +169,24 @@ pub fn advance(edit db: State, user: User, id: Str, status: Status, now: Moment)
     copies,
     reserved: edition.reserved - 1,
   })
+}
+
+pub fn put_back_all(edit db: State, staff: Staff, customer_id: Str, now: Moment) {
+  claim if staff.role >= Role.seller.rank() { succeeds }
+  claim if succeeds { has_put_back_all(old db, db, customer_id, now) }
+
+  ids = db.open_ids_of(staff, customer_id)
+  for done, id in ids {
+    invariant every other: Text {
+      if ids[..done].has(other) and (old db).saved_reservation(other) is some(was) {
+        db.saved_reservation(other) == Reservation { ..was, status: :put_back, since: now }
+      } else {
+        db.saved_reservation(other) == (old db).saved_reservation(other)
+      }
+    }
+
+    advance(edit db, User.of_staff(staff), id, :put_back, now)
+  }
 }
 
 pub spec fn can_advance(db: State, id: Str, status: Status) -> Bool {
