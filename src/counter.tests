@@ -1,6 +1,6 @@
 import calls { Edit, Seen }
 import tasks
-import test_tabs { becomes_true, css }
+import test_tabs { BrowserTab, becomes_true, css }
 import server/scenarios { wait }
 import ../share/editions { Description }
 import ./account { joined, joined_as, signed_in }
@@ -8,6 +8,7 @@ import ./main { play }
 import ./people { invited }
 import ./pieces { entry, ode }
 import ./reservations { counts, reserving }
+import ./sample { sample_shop }
 import ./stock { shop_with }
 
 test "collecting takes a copy out of the stock, and putting one back frees it" with scenarios {
@@ -162,6 +163,28 @@ test "a seller works through the requests, and the customer sees each step"
     till.click("Past")
     expect till.texts(css(".customer")) == ["cy", "ann"]
     expect till.texts(css("td .badge")) == ["Put back by the shop", "Collected"]
+  })
+}
+
+fn customers_found(till: BrowserTab, words: Str) -> List<Text> {
+  till.type("Find a customer or piece", words)
+  wait(1s)
+  till.texts(css(".customer"))
+}
+
+test "the counter's search finds an instrument, a level and a status" with scenarios, test_tabs {
+  play(() => {
+    shop = sample_shop()
+    _ = shop.reserve(joined("ann"), "Open Strings")
+    shop.seller.send(Server.counter.mark_ready(shop.reserve(joined("bo"), "Parlor Favorites")))
+    till = shop.seller.open_tab("/counter")
+    for words in ["violin", "fetch"] { expect customers_found(till, words) == ["ann"] }
+    for words in ["easy", "set aside"] { expect customers_found(till, words) == ["bo"] }
+    for words in ["asked", "overdue"] { expect customers_found(till, words).is_empty() }
+    till.close()
+
+    close_shop_for(15 * 24h)
+    expect customers_found(signed_in("admin").open_tab("/counter"), "overdue") == ["bo"]
   })
 }
 
