@@ -2,14 +2,15 @@ import calls { Edit, Seen }
 import tasks
 import test_tabs { BrowserTab, becomes_true, css }
 import server/scenarios { wait }
-import ../share/editions { Description }
+import ../share/editions { Description, Instrument, Level }
+import ../share/status { Status }
 import ./account { joined, joined_as, signed_in }
 import ./main { play }
 import ./people { invited }
 import ./pieces { entry, ode }
 import ./reservations { counts, reserving }
 import ./sample { sample_shop }
-import ./stock { shop_with }
+import ./stock { Shop, first_steps, shop_with }
 
 test "collecting takes a copy out of the stock, and putting one back frees it" with scenarios {
   play(() => {
@@ -185,6 +186,60 @@ test "the counter's search finds an instrument, a level and a status" with scena
 
     close_shop_for(15 * 24h)
     expect customers_found(signed_in("admin").open_tab("/counter"), "overdue") == ["bo"]
+  })
+}
+
+// Leaves a reservation at each stage, under a name of its own. The first is overdue.
+fn reserve_at_every_stage(shop: Shop, instruments: [Instrument]) {
+  for i, status in [Status.ready, :asked, :ready, :collected, :canceled, :put_back] {
+    (instrument, level) = (instruments[i % instruments.size], Level.all[i % Level.all.size])
+    (customer, description) = (joined("c{i}"), Description { ..first_steps, instrument, level })
+    seller = signed_in("admin")
+    edition_id = seller.send(Server.stock.add(shop.piece_id, stock.Details { description }))
+    id = customer.send(Server.reservations.reserve(edition_id, Seen.of(description)))
+    match status {
+      :asked => {}
+      :ready => seller.send(Server.counter.mark_ready(id))
+      :collected => seller.send(Server.counter.mark_collected(id))
+      :canceled => customer.send(Server.reservations.cancel(id))
+      :put_back => seller.send(Server.counter.put_back(id))
+    }
+
+    if i == 0 { close_shop_for(15 * 24h) }
+  }
+}
+
+// Gives what each row says of its customer, piece, edition and status.
+fn rows_shown(till: BrowserTab) -> List<Text> {
+  (cells, badges) = (till.texts(css("td .free-text")), till.texts(css("td .badge")))
+  List.filled_by(badges.size, i => "{cells[2 * i]} {cells[2 * i + 1]} {badges[i]}".lower_ascii())
+}
+
+test "a search at the counter finds just the rows that show its words" with scenarios, test_tabs {
+  set_time_limit(5m)
+  first = 6 * each(0..Instrument.all.size.ceil_div(6))
+  play(() => {
+    instruments = Instrument.all[first..min(first + 6, Instrument.all.size)]
+    reserve_at_every_stage(shop_with(1), instruments)
+    till = signed_in("admin").open_tab("/counter")
+    var searches: List<Text> = [
+      "To fetch", "Set aside", "Overdue", "c1@example.com", "Ode to Joy", "First Steps",
+    ]
+    searches.append(instruments.map(it => Text(it.label)))
+    searches.append(Level.all.map(it => Text(it.label)))
+    for status in Status.all { searches.extend([Text(status.name), Text(status.label)]) }
+
+    for pile in ["Open", "Past"] {
+      till.click(pile)
+      rows = rows_shown(till)
+      expect rows.size == 3
+      for search in searches {
+        _ = customers_found(till, search)
+        words = search.lower_ascii().split(' ').map(word => Text(word))
+        expect (search, rows_shown(till))
+          == (search, rows.filter(row => words.all(word => row.contains(word))))
+      }
+    }
   })
 }
 
