@@ -51,6 +51,7 @@ The brief leaves these open. Each says what the app does until the owner decides
 - An edit that changes a reserved edition's instrument or level is refused whole, and the seller is told to hand over or put back the copies first. Its name, price and count may still change, as may its piece's title, composer and notes.
 - A reservation whose edition was rewritten under an earlier release stays open, and can be ended as usual.
 - The counter lists every open reservation, and the last 500 that ended.
+- Under both Open and Past, the counter's search finds a row by its customer, piece, edition, instrument and level, and by its status in the words that the row shows. So an overdue copy is found by “Overdue”, and not by “Set aside”.
 - Anyone may join, and the limits are for each account, so ann+1@… and ann+2@… count as two.
 - A customer may have five open reservations, each for one copy of a different edition.
 - A customer who has canceled 20 reservations in the last 24 hours can't make another, but can still cancel. Copies that were collected or put back don't count.

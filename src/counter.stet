@@ -19,6 +19,7 @@ pub data Ticket {
   status: Status,
   since: Moment,
   is_overdue: Bool,
+  status_label: Text,  // What its row shows, and so what the search goes by.
 }
 
 pub Ticket is fields.Fields
@@ -34,6 +35,7 @@ export query past(staff: Staff, now: Now) -> List<Ticket> {
 
 fn ticket(id: Str, reservation: Reservation, now: Moment) -> Ticket {
   Reservation { customer_id, terms, status, since } = reservation
+  is_overdue = status is :ready and now - since > time_to_collect
   Ticket {
     id,
     customer: account.name_of(database.state(), customer_id),
@@ -41,7 +43,13 @@ fn ticket(id: Str, reservation: Reservation, now: Moment) -> Ticket {
     terms,
     status,
     since,
-    is_overdue: status is :ready and now - since > time_to_collect,
+    is_overdue,
+    status_label: match status {
+      :asked => "To fetch"
+      :ready if is_overdue => "Overdue"
+      :ready => "Set aside"
+      else => status.label
+    },
   }
 }
 

@@ -51,10 +51,10 @@ view TicketTable(tickets: List<Ticket>?, pile: Pile) {
   live columns = [
     data_table.column("customer", "Customer", cell_class: "wrap", also_shows: ["email"]),
     data_table.column("terms.title", "Piece", cell_class: "wrap", also_shows: [
-      "terms.description.name",
+      "terms.description.name", "terms.description.instrument", "terms.description.level",
     ]),
     data_table.column("terms.description.price", "Price"),
-    data_table.column("status", "Status"),
+    data_table.column("status", "Status", searchable: false, also_shows: ["status_label"]),
     data_table.column("buttons", "", hidden: pile is :past, has_data: false),
   ]
   live table = data_table.table(tickets, ticket => ticket.id, @columns)
@@ -86,12 +86,14 @@ view TicketCell(ticket: Ticket, field: Str) {
 }
 
 view StatusBadge(ticket: Ticket) {
-  match ticket.status {
-    :asked => <span class="badge warning">"To fetch"</span>
-    :ready if ticket.is_overdue => <span class="badge danger">"Overdue"</span>
-    :ready => <span class="badge success">"Set aside"</span>
-    else => <span class="badge">{ticket.status.label}</span>
-  }
+  <span
+    class="badge"
+    class.warning={ticket.status is :asked}
+    class.success={ticket.status is :ready and not ticket.is_overdue}
+    class.danger={ticket.is_overdue}
+  >
+    {ticket.status_label}
+  </span>
 }
 
 // Ending a reservation can't be undone, so those buttons ask first.
