@@ -197,6 +197,19 @@ test "no press is lost to a quick finger or a slow connection" with scenarios, t
   })
 }
 
+test "the arrow keys work at once after a link to the finder is clicked there"
+    with scenarios, test_tabs {
+  link = each("Find a tune", "Name That Piece")
+  play(() => {
+    tab = open_tab("/")
+    for key in ["right", "up"] { tab.press(key) }
+    tab.click(link)
+    for key in ["down", "down"] { tab.press(key) }
+    wait(1s)
+    expect tab.address() == "/?tune=DD"
+  })
+}
+
 test "the buttons stop at sixty presses" with scenarios, test_tabs {
   play(() => {
     tab = open_tab("/?tune={"U".repeat(59)}")
