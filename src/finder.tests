@@ -1,11 +1,12 @@
 import calls { Edit }
 import test_tabs { BrowserTab, css, open_tab, wait }
 import server/scenarios { anonymous }
-import ./account { signed_in }
+import ./account { joined, signed_in }
 import ./catalog { for_each_note }
 import ./main { play }
 import ./pieces { Details, ode, twinkle }
 import ./sample
+import ./stock { shop_with }
 
 // Gives the titles from every page.
 fn titles_found(presses: Str) -> List<Text> {
@@ -207,6 +208,67 @@ test "the arrow keys work at once after a link to the finder is clicked there"
     for key in ["down", "down"] { tab.press(key) }
     wait(1s)
     expect tab.address() == "/?tune=DD"
+  })
+}
+
+test "the arrow keys work from every link and button, in the header too" with scenarios, test_tabs {
+  set_time_limit(120s)
+  play(() => {
+    _ = shop_with(1)
+    for tab in [open_tab("/"), signed_in("admin").open_tab("/")] {
+      names = tab.texts(css("a[href], button:enabled:not([aria-haspopup])"))
+      expect names.has("Catalog") and names.has("Ode to Joy")
+      for name in names {
+        tab.focus(css("a[href], button", text: name))
+        for key in ["up", "right", "up", "backspace", "down"] { tab.press(key) }
+        expect (name, tab.address()) == (name, "/?tune=USD")
+        tab.click("Start over")
+      }
+    }
+  })
+}
+
+test "presses after a link to the finder start afresh, however slow the server is"
+    with scenarios, test_tabs {
+  earlier = each("", "D", "DD", "SU")
+  play(() => {
+    _ = signed_in("admin").send(Server.pieces.add(ode))
+    tab = open_tab("/?tune={earlier}")
+    tab.set_network(:late_reply(3s), only: "/_calls/finder/search")
+    tab.click("Find a tune")
+    for key in ["down", "down"] { tab.press(key) }
+    expect tab.attribute(css(".shape"), "aria-label") == "Your tune: down, down"
+    wait(10s)
+    expect tab.address() == "/?tune=DD" and tab.is_visible("0 pieces could be it")
+  })
+}
+
+test "lists of choices, menus, dialogs and other screens keep the arrow keys"
+    with scenarios, test_tabs {
+  play(() => {
+    (visitor, ann) = (open_tab("/?tune=S"), joined("ann").open_tab("/?tune=S"))
+    keys = ["right", "up", "down", "backspace", "down"]
+    for list in ["I play", "My level"] {
+      for key in keys { visitor.press_in(list, key) }
+    }
+
+    visitor.click("Sign in or join")
+    for key in keys { visitor.press_in("Create an account", key) }
+    ann.press_in("Account menu", "down")
+    for key in keys { ann.press(key) }
+    expect ann.is_focused("Sign out")
+    expect visitor.address() == "/?tune=S" and ann.address() == "/?tune=S"
+
+    visitor.press("escape")
+    visitor.press("up")
+    expect visitor.address() == "/?tune=SU"
+
+    ann.press("escape")
+    ann.click("Catalog")
+    for key in keys { ann.press_in("Find a tune", key) }
+    expect ann.address() == "/pieces"
+    ann.click("Find a tune")
+    expect ann.address() == "/"
   })
 }
 
