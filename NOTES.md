@@ -44,6 +44,8 @@ The brief leaves these open. Each says what the app does until the owner decides
 - A piece's score is the number of presses compared, less four for each slip. The number compared is the smaller of the number of presses and one less than the number of notes. Customers aren't shown the score.
 - A result with no slip whose opening ran out says “First 7 presses match”, with its own number.
 - Of two pieces with the same score, the one with fewer slips comes first, and then the one that was entered first. Titles don't break ties, since a title can name a key.
+- On the finder, the arrow keys and Backspace work from the header too. Lists of choices, menus and dialogs keep them for themselves, and so does the account menu's button.
+- Clicking “Find a tune” or the shop's name starts a new search.
 - Of two editions that suit a customer equally, the cheaper is suggested.
 - Choosing only an instrument, or only a level, narrows the editions by that alone. A piece's screen lists the rest under “Other editions”.
 - Nothing is suggested until a customer has chosen both an instrument and a level, or while they have an edition of that piece reserved. Those choices are kept on the device, and not with the account.

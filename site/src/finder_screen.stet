@@ -1,9 +1,11 @@
 // The first screen, where a customer presses out a tune. The presses are kept in the address, so a
 // search lasts through signing in, and can be sent to a friend.
+import router
 import extra/data_table/pagination { Pagination }
 import widgets/shortcuts
 import ../../share/contour { max_presses }
 import ../../src/finder { Results }
+import ./header_keys
 import ./layout { Layout }
 import ./match_card { MatchCard }
 import ./player { PlayerPicker }
@@ -15,6 +17,8 @@ view FinderScreen(edit tune: Text = "", edit page: Int = 1) at "/" in Layout {
   var listener = shortcuts.Listener()
 
   fn act(chosen: PadAction) {
+    // After a link to this screen, `tune` keeps its old value until the server has answered.
+    @tune = router.query("tune") else ""
     var steps = copy @presses
     match chosen {
       :press(step) => if steps.size < max_presses { steps.push(step) }
@@ -24,6 +28,12 @@ view FinderScreen(edit tune: Text = "", edit page: Int = 1) at "/" in Layout {
 
     @tune = contour.write(steps)
     @page = 1
+  }
+
+  task take_keys_from_header {
+    run while header_keys.are_waiting
+
+    for chosen in header_keys.take_all() { act(chosen) }
   }
 
   <title>"Name That Piece"</title>

@@ -8,6 +8,7 @@ import widgets/menus
 import widgets/toasts
 import ../../src/account { Me }
 import ../../src/counter
+import ./header_keys
 import ./sign_in { SignInAgain, SignInDialog }
 
 // Goes around every screen.
@@ -22,7 +23,7 @@ pub view Layout(children: view()) {
 
   // An invisible screen keeps its typing and its scroll position.
   <div class="shell" class.signed-out={Server.session_ended}>
-    <header>
+    <header on.keydown={header_keys.hear(event)}>
       <a class="brand" href="/"><Icon name={icons.music}/>"Name That Piece"</a>
       <nav>
         <a href="/" aria-current={current("")}><Icon name={icons.audio_waveform}/>"Find a tune"</a>
@@ -36,7 +37,8 @@ pub view Layout(children: view()) {
       </nav>
       <div class="row">
         if @me is some(me) {
-          <AccountMenu me={me}/>
+          // The menu needs the arrow keys for itself.
+          <div on.keydown={event.stop_propagation()}><AccountMenu me={me}/></div>
         } else {
           <sign_in.SignInButton>"Sign in or join"</sign_in.SignInButton>
         }
