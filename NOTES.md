@@ -1,14 +1,10 @@
 # Notes
 
 ## Open questions
-The brief leaves these open. Each says what the app does until the owner decides otherwise.
+Each says what the app does until the owner decides otherwise.
 
-- **Is 20 cancellations a day enough?** It's a guess at more than any real customer needs. It's set in src/reservations.stet, and the rule in src/state.stet allows five more.
-- **Is there a press for the first note?** No. It has no note before it to be higher or lower than, so the page draws it and asks about the second.
-- **May a customer start in the middle of a tune?** No. Presses are compared with a piece from its first note. To make a later theme findable, enter it as a piece of its own.
-- **Does "at his level" include easier editions?** Yes. He's shown editions at his level or below, and the hardest one that's in stock is suggested.
-- **How long is a copy kept?** Until someone ends the reservation. Fourteen days after it's set aside the counter marks it overdue, and the seller decides.
-- **Which currency?** US dollars, set in share/editions.stet. Customers pay in the shop.
+- **Should Disable ask first?** It doesn't, as before. But it now ends reservations, which can't be undone, and the counter's Put back does ask.
+- **Should accounts that an earlier release disabled lose their copies too?** They keep them, since nothing is changed at a start. A seller can put those back at the counter, or enable the account and disable it again.
 
 ## Rules that always hold
 ### Who may do what
@@ -39,6 +35,7 @@ The brief leaves these open. Each says what the app does until the owner decides
 
 ## Other rules that a user would notice
 - An opening has 8 to 40 notes, and a search has up to 60 presses.
+- The first note has no press, and presses are compared from a piece's first note. To make a later theme findable, enter it as a piece of its own.
 - Presses that go on past the notes that the seller entered don't count as slips.
 - One slip is always allowed. With 10 presses to compare it's two, with 15 three, and so on.
 - A piece's score is the number of presses compared, less four for each slip. The number compared is the smaller of the number of presses and one less than the number of notes. Customers aren't shown the score.
@@ -46,10 +43,14 @@ The brief leaves these open. Each says what the app does until the owner decides
 - Of two pieces with the same score, the one with fewer slips comes first, and then the one that was entered first. Titles don't break ties, since a title can name a key.
 - On the finder, the arrow keys and Backspace work from the header too. Lists of choices, menus and dialogs keep them for themselves, and so does the account menu's button.
 - Clicking “Find a tune” or the shop's name starts a new search.
+- Easier editions count as a customer's level. The hardest one that's in stock is suggested.
 - Of two editions that suit a customer equally, the cheaper is suggested.
 - Choosing only an instrument, or only a level, narrows the editions by that alone. A piece's screen lists the rest under “Other editions”.
 - Nothing is suggested until a customer has chosen both an instrument and a level, or while they have an edition of that piece reserved. Those choices are kept on the device, and not with the account.
 - A copy counts as reserved as soon as it's asked for. A seller may mark it collected without first marking it ready.
+- A reservation is made under the piece's title at that moment, even if the customer's screen was behind.
+- A reservation never expires by itself. Fourteen days after it's set aside the counter marks it overdue, and the seller decides.
+- Prices are in US dollars, and customers pay in the shop.
 - An edit that changes a reserved edition's instrument or level is refused whole, and the seller is told to hand over or put back the copies first. Its name, price and count may still change, as may its piece's title, composer and notes.
 - A reservation whose edition was rewritten under an earlier release stays open, and can be ended as usual.
 - The counter lists every open reservation, and the last 500 that ended.
