@@ -111,6 +111,18 @@ test "a customer gets the price that they saw, or is told that it has changed" w
   })
 }
 
+test "a reserved piece can be corrected, and each reservation has the title of its moment"
+    with scenarios {
+  play(() => {
+    (shop, ann, bo) = (shop_with(2), joined("ann"), joined("bo"))
+    _ = ann.send(reserving(shop.edition_id))
+    expect shop.seller.send(Server.pieces.change(shop.piece_id, Edit.of(ode, twinkle))) == twinkle
+    _ = bo.send(reserving(shop.edition_id))
+    expect shop.seller.send(Server.counter.open()).map(it => it.terms.title)
+      == ["Ode to Joy", "Twinkle"]
+  })
+}
+
 test "a customer holds one copy of an edition, and five in all" with scenarios {
   play(() => {
     (shop, ann) = (shop_with(2), joined("ann"))
