@@ -3,28 +3,29 @@
 ## Open questions
 Each says what the app does until the owner decides otherwise.
 
-- **Should Disable ask first?** It doesn't, as before. But it now ends reservations, which can't be undone, and the counter's Put back does ask.
-- **Should accounts that an earlier release disabled lose their copies too?** They keep them, since nothing is changed at a start. A seller can put those back at the counter, or enable the account and disable it again.
+- **Should the end of a theme be findable by itself?** A match from a later note needs ten presses compared, and only the notes that the seller entered can be compared. So none starts in a theme's last ten notes, however many presses there are, and a theme of 11 notes or fewer is only found from its first.
 
 ## Rules that always hold
 ### Who may do what
-- A **visitor** can search by tune, browse the catalog, and see and hear each opening.
+- A **visitor** can search by tune, browse the catalog, and see and hear each theme.
 - A **customer** is anyone who has joined. They can also reserve a copy, and see and cancel their own reservations.
-- A **seller** can also change pieces, editions and stock, see every reservation, and mark one ready, collected or put back.
+- A **seller** can also change pieces, themes, editions and stock, see every reservation, and mark one ready, collected or put back.
 - An **admin** is a seller who also gives out roles.
 
 ### Finding a tune
-- The key that a piece is written in never affects its rank.
-- One wrong, missing or extra press never drops the right piece from the results.
-- A piece is never listed below one with a lower score.
+- The key of a theme never affects any rank, even if each theme is moved to a different key.
+- One wrong, missing or extra press never drops the right piece from the results, from any theme's first note, or from any later note where ten presses are compared.
+- Adding a theme never drops its piece from a search or lowers its score.
+- A piece is never listed below one with a lower score. An exact match from a first note comes before all the rest.
 - A result says “Exact match” only if every press was compared, and none slipped.
-- Each piece that's close enough is on exactly one page of the results, and no other piece is on any.
+- Each piece that's close enough is listed once, on one page of the results, and no other piece is on any.
 - A suggested edition is never too hard for me, for another instrument, or out of stock.
 
 ### Stock and reservations
 - Two customers can never both reserve the last copy of an edition. The shop never promises more copies than it has.
 - A copy that's reserved for me can't be sold to someone else, counted away or removed from the catalog.
 - An edition's instrument and level never change while a copy of it is reserved.
+- Editions and reservations belong to the whole piece, and changing its themes never touches them.
 - Nobody reserves in my name, and no other customer can see or change my reservations.
 - Only a seller changes the catalog, or marks a copy ready, collected or put back.
 - A reservation that has ended stays ended, so no copy is collected twice.
@@ -34,13 +35,19 @@ Each says what the app does until the owner decides otherwise.
 - One account can't flood the shop's records. It adds at most 25 reservations in a day, besides those that a seller deals with.
 
 ## Other rules that a user would notice
-- An opening has 8 to 40 notes, and a search has up to 60 presses.
-- The first note has no press, and presses are compared from a piece's first note. To make a later theme findable, enter it as a piece of its own.
+- A piece's first theme is its opening, named “Opening”, which is corrected with the piece and can't be renamed or removed. A seller can add up to five more, and rename, correct or remove those. They stay in the order entered.
+- A theme has 8 to 40 notes, and a search has up to 60 presses.
+- A theme's name is trimmed, and then has 1 to 40 characters. It differs from the piece's other names, ignoring case. A refused save changes nothing, and says what to correct.
+- A match may start at any note of any theme, and never runs on into another theme. Its starting note has no press, and it's counted as if the theme began there.
 - Presses that go on past the notes that the seller entered don't count as slips.
-- One slip is always allowed. With 10 presses to compare it's two, with 15 three, and so on.
-- A piece's score is the number of presses compared, less four for each slip. The number compared is the smaller of the number of presses and one less than the number of notes. Customers aren't shown the score.
-- A result with no slip whose opening ran out says “First 7 presses match”, with its own number.
+- From a theme's first note, one slip is always allowed. With 10 presses to compare it's two, with 15 three, and so on.
+- From a later note, at least ten presses must be compared, and one slip is allowed for each full seven. The finder says so until there are ten presses.
+- A match's score is the number of presses compared, less four for each slip, and less three if it starts at a later note. The number compared is the smaller of the number of presses and the number of notes after the starting one. Customers aren't shown the score.
+- A piece is listed by the best of its allowed matches: the highest score, then fewer slips, then the earlier theme, then the earlier note.
+- A result draws the theme that matched, with its name and any later start, as in “Opening, from note 5”. A piece with only an opening, matched from its first note, has no label. Notes before the start look like those that weren't reached, slips go by the theme's own note numbers, and Listen plays from the start.
+- A result with no slip whose theme ran out says “First 7 presses match”, with its own number.
 - Of two pieces with the same score, the one with fewer slips comes first, and then the one that was entered first. Titles don't break ties, since a title can name a key.
+- On a phone of 390 by 664, Up, Same, Down and the best result's title show together without scrolling. The buttons don't move as results change.
 - On the finder, the arrow keys and Backspace work from the header too. Lists of choices, menus and dialogs keep them for themselves, and so does the account menu's button.
 - Clicking “Find a tune” or the shop's name starts a new search.
 - Easier editions count as a customer's level. The hardest one that's in stock is suggested.
@@ -51,12 +58,13 @@ Each says what the app does until the owner decides otherwise.
 - A reservation is made under the piece's title at that moment, even if the customer's screen was behind.
 - A reservation never expires by itself. Fourteen days after it's set aside the counter marks it overdue, and the seller decides.
 - Prices are in US dollars, and customers pay in the shop.
-- An edit that changes a reserved edition's instrument or level is refused whole, and the seller is told to hand over or put back the copies first. Its name, price and count may still change, as may its piece's title, composer and notes.
+- An edit that changes a reserved edition's instrument or level is refused whole, and the seller is told to hand over or put back the copies first. Its name, price and count may still change, as may its piece's title, composer and themes.
 - A reservation whose edition was rewritten under an earlier release stays open, and can be ended as usual.
+- Disable asks first, and says that the person's reservations will be put back. An account that an earlier release disabled keeps its copies until a seller acts.
 - The counter lists every open reservation, and the last 500 that ended.
 - Under both Open and Past, the counter's search finds a row by its customer, piece, edition, instrument and level, and by its status in the words that the row shows. So an overdue copy is found by “Overdue”, and not by “Set aside”.
 - Anyone may join, and the limits are for each account, so ann+1@… and ann+2@… count as two.
 - A customer may have five open reservations, each for one copy of a different edition.
 - A customer who has canceled 20 reservations in the last 24 hours can't make another, but can still cancel. Copies that were collected or put back don't count.
-- A piece that a seller is entering or correcting is kept on her device until she saves it or cancels.
-- Removing a piece removes its editions. Past reservations keep the title, edition and price that they were made with.
+- A piece or a theme that a seller is entering or correcting is kept on her device until she saves it or cancels.
+- Removing a piece removes its themes and editions. Past reservations keep the title, edition and price that they were made with.
