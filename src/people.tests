@@ -40,7 +40,7 @@ test "an admin invites someone as a seller, demotes them, and disables them"
     expect ann.send(Server.people.list()).size == 2
     office.click("Make ann@example.com customer")
     expect ann.send(Server.people.list()) fails e and e.kind is :forbidden
-    office.click("Disable ann@example.com")
+    for button in ["Disable ann@example.com", "Disable"] { office.click(button) }
     expect ann.send(Server.people.list()) fails e and e.kind is :signed_out
   })
 }
@@ -73,7 +73,7 @@ test "disabling an account puts back its copies, and enabling it doesn't restore
     shop.seller.send(Server.counter.mark_ready(shop.reserve(ann, "Parlor Favorites")))
     (office, till) = (shop.seller.open_tab("/people"), shop.seller.open_tab("/counter"))
 
-    office.click("Disable ann@example.com")
+    for button in ["Disable ann@example.com", "Disable"] { office.click(button) }
     till.reload()
     expect till.texts(css(".customer")) == ["bo"]
     till.click("Past")
@@ -86,6 +86,24 @@ test "disabling an account puts back its copies, and enabling it doesn't restore
     office.click("Enable ann@example.com")
     expect signed_in("ann").send(Server.reservations.mine()).map(it => it.status)
       == [:put_back, :put_back]
+  })
+}
+
+test "Disable asks first, and declining changes nothing" with scenarios, test_tabs {
+  play(() => {
+    (shop, ann) = (sample_shop(), joined("ann"))
+    _ = shop.reserve(ann, "Open Strings")
+    office = shop.seller.open_tab("/people")
+    office.click("Disable ann@example.com")
+    expect office.has_text(css("dialog"), "Disable ann (ann@example.com)?")
+    expect office.has_text(css("dialog"), "their open reservations will be put back")
+    office.click("Cancel")
+    expect ann.send(Server.reservations.mine()).map(it => it.status) == [:asked]
+
+    for button in ["Disable ann@example.com", "Disable"] { office.click(button) }
+    expect ann.send(Server.reservations.mine()) fails e and e.kind is :signed_out
+    expect shop.seller.send(Server.counter.past()).map(it => it.status) == [:put_back]
+    expect office.is_visible("Enable ann@example.com")
   })
 }
 

@@ -1,4 +1,5 @@
 // The staff's list of accounts. For anyone else the query is refused, and they get the error page.
+import widgets/dialog
 import ../../src/account
 import ../../src/people { Person }
 import ../../src/roles { Role }
@@ -39,6 +40,19 @@ view PeopleScreen() at "/people" in Layout {
 }
 
 view PersonRow(person: Person, is_admin: Bool) {
+  // Enabling the account again doesn't restore its reservations, so this asks first.
+  fn disable() {
+    detail = "They'll be signed out, and their open reservations will be put back."
+    if await dialog.confirm(
+      "Disable {person.name} ({person.email})?",
+      detail,
+      accept: "Disable",
+      is_destructive: true,
+    ) {
+      await Server.people.set_disabled(person.id, true)
+    }
+  }
+
   <li tabindex="-1">
     <div>
       "{person.name} ({person.email})"
@@ -59,7 +73,7 @@ view PersonRow(person: Person, is_admin: Bool) {
       verb = if person.is_disabled { "Enable" } else { "Disable" }
       <button
         aria-label="{verb} {person.email}"
-        on.click={await Server.people.set_disabled(person.id, not person.is_disabled)}
+        on.click={if person.is_disabled { await Server.people.set_disabled(person.id, false) } else { await disable() }}
       >
         {verb}
       </button>
