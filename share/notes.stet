@@ -43,6 +43,19 @@ pub const max_notes = 40
 
 pub type Opening = List<Note> where min_notes <= it.size <= max_notes
 
+pub const max_name_length = 40
+
+pub type ThemeName = Text where not it.is_blank() and it.char_count() <= max_name_length
+
+// A part of a piece that a customer may remember, such as its opening or a chorus. Each has as many
+// notes as an opening may.
+pub data Theme { key id: Text, name: ThemeName, notes: Opening }
+
+// A piece may have this many besides its opening.
+pub const max_later_themes = 5
+
+pub type LaterThemes = List<Theme> where it.size <= max_later_themes
+
 // How high the note sounds, as a MIDI number, where middle C is 60.
 pub fn Note.pitch(self) -> Int { 12 * (@octave + 1) + @letter.semitones + @accidental.shift }
 

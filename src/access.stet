@@ -21,6 +21,13 @@ pub fn State.editions_of(self, piece_id: Str) -> List<(Text, Edition)> {
   rows.sorted_by(((_, it)) => (Int(it.description.instrument), it.description.level.difficulty))
 }
 
+// Whether every other piece is as it was, and so is every edition and reservation.
+pub spec fn State.differs_only_in_piece(self, was: State, id: Str) -> Bool {
+  @pieces.differs_only_at(was.pieces, id)
+    and identical(@editions, was.editions)
+    and identical(@reservations, was.reservations)
+}
+
 // ## Reservations
 
 pub fn State.reservation(self, user: User, id: Str) -> Reservation {

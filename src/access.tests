@@ -93,7 +93,7 @@ fn set_up_users(name: Str) -> Customer {
     staff: [copy admin, copy clerk],  // They may see every user's data.
     staff_only: [
       "/_calls/counter/*", "/_calls/people/*", "/_calls/pieces/*", "/_calls/sample/*",
-      "/_calls/stock/*",
+      "/_calls/stock/*", "/_calls/themes/*",
     ],
     refused: [(signed_out, "/_calls/account/my_name"), (clerk, only_for_admins)],
     leavers: [(leaver, admin.new_call(Server.people.set_disabled(leaver_id, true)))],

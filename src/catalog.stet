@@ -1,7 +1,7 @@
 // The shop's pieces, as anyone may see them.
 import fields
 import ../share/editions { Instrument, Offer }
-import ../share/notes { Note }
+import ../share/notes { Theme }
 import ./state { Piece, State }
 
 // `instruments` names those that it has an edition for, and `available` counts the free copies of
@@ -29,7 +29,7 @@ pub data Entry {
   key id: Text,
   title: Text,
   composer: Text,
-  opening: List<Note>,
+  themes: List<Theme>,  // The first is the opening.
   offers: List<Offer>,
 }
 
@@ -58,7 +58,7 @@ pub fn entry_for(db: State, id: Str) -> Entry {
     id,
     title: piece.title,
     composer: piece.composer,
-    opening: piece.opening,
+    themes: piece.themes(),
     offers: offers_for(db, id),
   }
 }
@@ -68,7 +68,7 @@ pub spec fn shows(entry: Entry, row: (Text, Piece)) -> Bool {
   entry.id == id
     and entry.title == piece.title
     and entry.composer == piece.composer
-    and entry.opening == piece.opening
+    and entry.themes == piece.themes()
 }
 
 fn offers_for(db: State, piece_id: Str) -> List<Offer> {

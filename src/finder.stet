@@ -144,7 +144,7 @@ pub proof fn only_close_pieces_are_on_a_page(
 ) {
   require is_page(page, page.page, pieces, presses)
   claim every found in page.found {
-    ranking.is_close_enough(presses, contour.of(found.entry.opening))
+    ranking.is_close_enough(presses, contour.of(found.entry.themes[0].notes))
   }
 }
 
@@ -188,11 +188,11 @@ pub proof fn a_piece_is_never_listed_below_a_lower_score(
 }
 
 spec fn score(entry: Entry, presses: [Step]) -> Int {
-  min(presses.size, entry.opening.size - 1) - 4 * slips_from(entry, presses)
+  min(presses.size, entry.themes[0].notes.size - 1) - 4 * slips_from(entry, presses)
 }
 
 spec fn slips_from(entry: Entry, presses: [Step]) -> Int {
-  slips.fewest(presses, contour.of(entry.opening), 0, 0)
+  slips.fewest(presses, contour.of(entry.themes[0].notes), 0, 0)
 }
 
 pub proof fn an_exact_match_begins_with_every_press(

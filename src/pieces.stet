@@ -3,6 +3,7 @@ import calls { Edit, Seen }
 import unicode
 import server/backend { Staff, Tx }
 import ../share/notation
+import ../share/notes { LaterThemes, Opening }
 import ./catalog
 import ./state { Composer, Piece, State, Title }
 import ./stock
@@ -14,12 +15,16 @@ fn Details.new(piece: Piece) -> Details {
   Details { title: piece.title, composer: piece.composer, notes: notation.write(piece.opening) }
 }
 
-fn Details.to_piece(self) -> Piece {
-  opening = notation.read_opening(@notes) catch mistake {
+fn Details.to_piece(self, later_themes: LaterThemes) -> Piece {
+  opening = read_notes(@notes)
+  Piece { title: unicode.trim(@title), composer: unicode.trim(@composer), opening, later_themes }
+}
+
+// Reads a form's field of notes, for an opening or any other theme.
+pub fn read_notes(typed: Str) -> Opening {
+  notation.read_opening(typed) catch mistake {
     fail calls.invalid(mistake.message(), field: "notes")
   }
-
-  Piece { title: unicode.trim(@title), composer: unicode.trim(@composer), opening }
 }
 
 export query to_edit(_: Staff, db: State, id: Text) -> Details { Details(db.piece(id)) }
@@ -31,12 +36,16 @@ export query composers(_: Staff, db: State) -> List<Text> {
 
 export mutation add(_: Staff, edit db: State, edit tx: Tx, details: Details) -> Text {
   id = tx.new_id()
-  db.pieces.insert(id, details.to_piece())
+  db.pieces.insert(id, details.to_piece(later_themes: []))
   id
 }
 
 export mutation change(_: Staff, edit db: State, id: Text, details: Edit<Details>) -> Details {
-  piece = details.over(Details(db.piece(id))).to_piece()
+  claim db.differs_only_in_piece(old db, id)
+  claim db.pieces.row(id)?.later_themes == (old db).pieces.row(id)?.later_themes
+
+  saved = db.piece(id)
+  piece = details.over(Details(saved)).to_piece(saved.later_themes)
   db.pieces.put(id, piece)
   Details(piece)
 }

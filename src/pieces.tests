@@ -23,9 +23,9 @@ test "a seller adds, corrects and removes a piece" with scenarios {
   play(() => {
     seller = signed_in("admin")
     id = seller.send(Server.pieces.add(ode))
-    expect entry(id).title == "Ode to Joy" and entry(id).opening.size == 15
+    expect entry(id).title == "Ode to Joy" and entry(id).themes[0].notes.size == 15
     expect seller.send(Server.pieces.change(id, Edit.of(ode, twinkle))) == twinkle
-    expect entry(id).composer == "Traditional" and entry(id).opening.size == 14
+    expect entry(id).composer == "Traditional" and entry(id).themes[0].notes.size == 14
     seller.send(Server.pieces.remove(Seen.of(entry(id))))
     expect entry(id) fails e and e.message == "That piece isn't in the catalog."
   })

@@ -8,7 +8,7 @@ import server/members
 import server/saved_state
 import server/store
 import ../share/editions { Description }
-import ../share/notes { Opening }
+import ../share/notes { LaterThemes, Opening, Theme }
 import ../share/status { Status }
 import ./roles { Role }
 
@@ -22,7 +22,20 @@ pub type Title = Text
 pub type Composer = Text
   where not it.is_blank() and it.char_count() <= 80, "Enter a composer of up to 80 characters."
 
-pub data Piece { title: Title, composer: Composer, opening: Opening }
+pub data Piece {
+  title: Title,
+  composer: Composer,
+  opening: Opening,
+  later_themes: LaterThemes = [],
+}
+
+// Gives the opening, and then the others in the order that they were entered.
+pub fn Piece.themes(self) -> List<Theme> {
+  claim result.size == 1 + @later_themes.size
+  claim result[0].name == "Opening" and result[0].notes == @opening and result[1..] == @later_themes
+
+  [Theme { id: "opening", name: "Opening", notes: @opening }] + @later_themes
+}
 
 pub type Copies = Int where 0 <= it <= 9_999, "Enter a number from 0 to 9,999."
 

@@ -8,8 +8,8 @@ import ./staff { Ink, Staff }
 
 pub view MatchCard(found: Found) {
   live entry = found.entry
-  live playing = sound.playback(@entry.opening)
-  live report = report_on(found.marks, @entry.opening.size)
+  live playing = sound.playback(@entry.themes[0].notes)
+  live report = report_on(found.marks, @entry.themes[0].notes.size)
 
   <article class="card stack match">
     <div class="row">
@@ -29,7 +29,7 @@ pub view MatchCard(found: Found) {
       }
       <ListenButton playing={@playing} title={@entry.title}/>
     </div>
-    <Staff tune={@entry.opening} inks={@report.inks} sounding={@playing.sounding}/>
+    <Staff tune={@entry.themes[0].notes} inks={@report.inks} sounding={@playing.sounding}/>
     if not @report.slips.is_empty() { <p class="slips">{@report.slips.join(" ")}</p> }
     if player.current.instrument is not none or player.current.level is not none {
       <PlayableOffers offers={@entry.offers}/>

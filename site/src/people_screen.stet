@@ -73,7 +73,13 @@ view PersonRow(person: Person, is_admin: Bool) {
       verb = if person.is_disabled { "Enable" } else { "Disable" }
       <button
         aria-label="{verb} {person.email}"
-        on.click={if person.is_disabled { await Server.people.set_disabled(person.id, false) } else { await disable() }}
+        on.click={
+          if person.is_disabled {
+            await Server.people.set_disabled(person.id, false)
+          } else {
+            await disable()
+          }
+        }
       >
         {verb}
       </button>

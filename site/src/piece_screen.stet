@@ -14,7 +14,7 @@ import ./stock_table { StockTable }
 
 view PieceScreen(id: Text) at "/pieces/{id}" in Layout {
   live entry = await Server.catalog.one(id)
-  live playing = sound.playback(@entry.opening)
+  live playing = sound.playback(@entry.themes[0].notes)
   live me = await Server.account.me()
   live is_seller = @me?.is_seller == true
 
@@ -25,7 +25,7 @@ view PieceScreen(id: Text) at "/pieces/{id}" in Layout {
     if @is_seller { <SellerButtons entry={@entry}/> }
   </header>
   <div class="card">
-    <Staff tune={@entry.opening} sounding={@playing.sounding} is_large={true}/>
+    <Staff tune={@entry.themes[0].notes} sounding={@playing.sounding} is_large={true}/>
   </div>
   if @is_seller {
     <StockTable piece_id={id}/>

@@ -1,0 +1,160 @@
+import tasks
+import server/scenarios { anonymous, kill, start }
+import ./account { joined, signed_in }
+import ./main { play }
+import ./pieces { entry, ode, twinkle }
+import ./sample { SampleShop }
+import ./stock { Shop, shop_with }
+import ./catalog
+
+// Its contour is SDDDDDUUUDSDUUDD.
+pub const chorus = Details {
+  name: "Chorus",
+  notes: "G5 G5 F#5 E5 D5 B4 G4 A4 B4 C5 A4 A4 G#4 A4 B4 G#4 E4",
+}
+
+// A shop that has loaded the samples, and added the chorus to its piece, which is Greensleeves.
+pub fn shop_with_chorus() -> SampleShop {
+  seller = signed_in("admin")
+  seller.send(Server.sample.load())
+  piece_id = id_of_piece("Greensleeves")
+  _ = seller.send(Server.themes.add(piece_id, chorus))
+  SampleShop { seller, piece_id }
+}
+
+pub fn id_of_piece(title: Str) -> Text {
+  listings = anonymous().send(Server.catalog.list())
+  copy (listings.first_where(it => it.title == title) else panic("not listed")).id
+}
+
+fn names(piece_id: Str) -> List<Text> { entry(piece_id).themes.map(it => Text(it.name)) }
+
+fn named(name: Str) -> Details { Details { ..chorus, name } }
+
+test "themes stay in the order entered, through corrections and a restart" with scenarios {
+  play(() => {
+    SampleShop { seller, piece_id } = shop_with_chorus()
+    for name in ["Verse", "Bridge"] { _ = seller.send(Server.themes.add(piece_id, named(name))) }
+    id = entry(piece_id).themes[1].id
+    typed = Details { name: "\u{a0}CHORUS ", notes: "c4 ".repeat(8) }
+    expect seller.send(Server.themes.change(piece_id, id, Edit.of(chorus, typed)))
+      == Details { name: "CHORUS", notes: "C4 C4 C4 C4 C4 C4 C4 C4" }
+    seller.send(Server.themes.remove(piece_id, Seen.of(entry(piece_id).themes[2])))
+    _ = seller.send(Server.themes.add(piece_id, named("Verse")))
+    kill()
+    start([])
+    expect names(piece_id) == ["Opening", "CHORUS", "Bridge", "Verse"]
+    expect entry(piece_id).themes.map(it => it.notes.size) == [19, 8, 17, 17]
+    expect names(id_of_piece("Ode to Joy")) == ["Opening"]
+  })
+}
+
+test "a theme that's refused changes nothing, and the seller is told what to correct"
+    with scenarios {
+  play(() => {
+    SampleShop { seller, piece_id } = shop_with_chorus()
+    verse = named("Verse")
+    id = seller.send(Server.themes.add(piece_id, verse))
+    saved = entry(piece_id)
+    bad_name = "Enter a name of up to 40 characters."
+    refusals: List<(Details, Str)> = [
+      (Details { name: "Coda", notes: "C4 ".repeat(7) }, "Enter at least 8 notes."),
+      (Details { name: "Coda", notes: "C4 ".repeat(41) }, "Enter at most 40 notes."),
+      (Details { name: "Coda", notes: "C4 la" }, "“la” isn't a note."),
+      (named(""), bad_name),
+      (named(" \u{a0}"), bad_name),
+      (named("é".repeat(41)), bad_name),
+      (named(" chorus "), "This piece already has a theme called “Chorus”."),
+      (named("opening"), "This piece already has a theme called “Opening”."),
+    ]
+
+    for (details, message) in refusals {
+      expect seller.send(Server.themes.add(piece_id, details)) fails e
+        and e.message.starts_with(message)
+      expect seller.send(Server.themes.change(piece_id, id, Edit.of(verse, details))) fails e
+        and e.message.starts_with(message)
+    }
+
+    expect entry(piece_id) == saved
+  })
+}
+
+test "a piece takes five themes besides its opening, and its names are its own" with scenarios {
+  play(() => {
+    SampleShop { seller, piece_id } = shop_with_chorus()
+    longest = Details { name: " {"é".repeat(40)} ", notes: "C4 ".repeat(40) }
+    _ = seller.send(Server.themes.add(piece_id, longest))
+    expect seller.send(Server.themes.add(piece_id, named("É".repeat(40)))) fails e
+      and e.message.contains("already has")
+    for name in ["A", "B", "C"] { _ = seller.send(Server.themes.add(piece_id, named(name))) }
+    expect seller.send(Server.themes.add(piece_id, named("D"))) fails e
+      and e.message == "A piece can have up to 5 themes besides its opening. Remove one first."
+    expect names(piece_id) == ["Opening", "Chorus", "é".repeat(40), "A", "B", "C"]
+
+    _ = seller.send(Server.themes.add(id_of_piece("Ode to Joy"), chorus))
+    expect names(id_of_piece("Ode to Joy")) == ["Opening", "Chorus"]
+  })
+}
+
+test "the opening can't be renamed or removed, and correcting it keeps the other themes"
+    with scenarios {
+  play(() => {
+    Shop { seller, piece_id, .. } = shop_with(1)
+    _ = seller.send(Server.themes.add(piece_id, chorus))
+    saved = entry(piece_id).themes
+    renaming = Edit.of(Details(saved[0]), named("Verse"))
+    expect seller.send(Server.themes.change(piece_id, saved[0].id, renaming)) fails e
+      and e.kind is :not_found
+    expect seller.send(Server.themes.remove(piece_id, Seen.of(saved[0]))) fails e
+      and e.kind is :not_found
+
+    _ = seller.send(Server.pieces.change(piece_id, Edit.of(ode, twinkle)))
+    expect entry(piece_id).themes.map(Details.new)
+      == [Details { name: "Opening", notes: twinkle.notes }, chorus]
+  })
+}
+
+test "a theme isn't changed or removed from a screen that's out of date" with scenarios {
+  play(() => {
+    SampleShop { seller, piece_id } = shop_with_chorus()
+    seen = entry(piece_id).themes[1]
+    _ = seller.send(Server.themes.change(piece_id, seen.id, Edit.of(chorus, named("Refrain"))))
+    renaming = Server.themes.change(piece_id, seen.id, Edit.of(chorus, named("Burden")))
+    removing = Server.themes.remove(piece_id, Seen.of(seen))
+    expect seller.send(renaming) fails e and e.code == "changed_elsewhere"
+    expect seller.send(removing) fails e and e.code == "changed_elsewhere"
+
+    // Another theme then takes its place and its name.
+    seller.send(Server.themes.remove(piece_id, Seen.of(entry(piece_id).themes[1])))
+    _ = seller.send(Server.themes.add(piece_id, chorus))
+    expect seller.send(renaming) fails e and e.kind is :not_found
+    expect seller.send(removing) fails e and e.kind is :not_found
+    expect names(piece_id) == ["Opening", "Chorus"]
+  })
+}
+
+test "of two themes that are sent at once, just one gets a name, or the last place" with scenarios {
+  set_time_limit(120s)
+  (earlier, racing) = each((0, ["Coda", "coda"]), (4, ["Coda", "Trio"]))
+  play(() => {
+    seller = signed_in("admin")
+    id = seller.send(Server.pieces.add(ode))
+    for i in 0..earlier { _ = seller.send(Server.themes.add(id, named("Part {i}"))) }
+    _ = simulate(only: [], () => tasks.map_index(2, i => {
+      _ = seller.post_call(Server.themes.add(id, named(racing[i])))
+    }))
+
+    expect names(id).size == earlier + 2
+  })
+}
+
+test "a customer can't add, change or remove a theme" with scenarios {
+  play(() => {
+    (id, ann) = (shop_with_chorus().piece_id, joined("ann"))
+    theme = entry(id).themes[1]
+    expect ann.send(Server.themes.add(id, named("Verse"))) fails e and e.kind is :forbidden
+    expect ann.send(Server.themes.change(id, theme.id, Edit.of(chorus, named("Verse")))) fails e
+      and e.kind is :forbidden
+    expect ann.send(Server.themes.remove(id, Seen.of(theme))) fails e and e.kind is :forbidden
+  })
+}
