@@ -1,4 +1,5 @@
 import tasks
+import test_tabs { css, role }
 import server/scenarios { anonymous, kill, start }
 import ./account { joined, signed_in }
 import ./main { play }
@@ -156,5 +157,90 @@ test "a customer can't add, change or remove a theme" with scenarios {
     expect ann.send(Server.themes.change(id, theme.id, Edit.of(chorus, named("Verse")))) fails e
       and e.kind is :forbidden
     expect ann.send(Server.themes.remove(id, Seen.of(theme))) fails e and e.kind is :forbidden
+  })
+}
+
+// ## Through the page
+
+test "a piece's screen shows and plays every theme, and only a seller can edit them"
+    with scenarios, test_tabs {
+  play(() => {
+    id = shop_with_chorus().piece_id
+    tab = joined("ann").open_tab("/pieces/{id}")
+    expect tab.texts(css(".theme h2")) == ["Opening", "Chorus"]
+    expect tab.is_visible(role(:img, "Notes: {chorus.notes}")) and tab.count(css(".staff")) == 2
+    for (position, title) in [(2, "Greensleeves, Chorus"), (1, "Greensleeves")] {
+      tab.click("Listen: {title}")
+      expect tab.count(css(".sounding")) == 1
+      expect tab.count(css(".theme:nth-of-type({position}) .sounding")) == 1
+    }
+
+    expect tab.texts(css(".theme :is(a, button)")) == ["Stop", "Listen"]
+    expect not tab.is_visible("Add a theme")
+    for address in ["new-theme", "themes/{entry(id).themes[1].id}"] {
+      tab.visit("/pieces/{id}/{address}")
+      expect tab.count(css("textarea")) == 0
+    }
+  })
+}
+
+test "a seller plays a theme, corrects it and removes it" with scenarios, test_tabs {
+  set_time_limit(120s)
+  play(() => {
+    SampleShop { seller, piece_id } = shop_with_chorus()
+    tab = seller.open_tab("/pieces/{piece_id}")
+    tab.click("Add a theme")
+    tab.type("Name", " chorus ")
+    for key in ["C4", "D4", "E4", "F4", "G4", "A4", "B4", "Add the theme"] { tab.click(key) }
+    expect tab.is_visible("This piece already has a theme called “Chorus”. Choose another name.")
+    tab.type("Name", "Scale")
+    tab.click("Add the theme")
+    expect tab.is_visible("Enter at least 8 notes. So far there are 7.")
+    for button in ["C5", "Add the theme"] { tab.click(button) }
+    expect tab.texts(css(".theme h2")) == ["Opening", "Chorus", "Scale"]
+
+    tab.click("Edit theme: Scale")
+    tab.type("Name", "Coda")
+    for button in ["D5", "Save"] { tab.click(button) }
+    expect tab.is_visible(role(:img, "Notes: C4 D4 E4 F4 G4 A4 B4 C5 D5"))
+    for button in ["Remove theme: Coda", "Cancel", "Remove theme: Chorus"] { tab.click(button) }
+    tab.click(css("dialog button", text: "Remove"))
+    expect tab.texts(css(".theme h2")) == ["Opening", "Coda"]
+
+    for name in ["A", "B", "C", "D"] {
+      expect tab.is_visible("Add a theme")
+      _ = seller.send(Server.themes.add(piece_id, named(name)))
+      tab.reload()
+    }
+
+    expect not tab.is_visible("Add a theme")
+    expect tab.is_visible("A piece can have up to 5 themes besides its opening.")
+  })
+}
+
+test "a half-entered theme outlasts a reload, until it's saved or canceled"
+    with scenarios, test_tabs {
+  set_time_limit(120s)
+  is_new = each(true, false)
+  is_saved = each(true, false)
+  play(() => {
+    SampleShop { seller, piece_id } = shop_with_chorus()
+    (link, save) = if is_new {
+      ("Add a theme", "Add the theme")
+    } else {
+      ("Edit theme: Chorus", "Save")
+    }
+
+    tab = seller.open_tab("/pieces/{piece_id}")
+    tab.click(link)
+    started = tab.value("Notes as text")
+    for key in ["C4", "D4", "E4"] { tab.click(key) }
+    tab.reload()
+    expect tab.value("Notes as text") == "{started} C4 D4 E4".trim()
+
+    if is_new { tab.type("Name", "Verse") }
+    tab.type("Notes as text", ode.notes)
+    for button in [if is_saved { save } else { "Cancel" }, link] { tab.click(button) }
+    expect tab.value("Notes as text") == if is_saved and not is_new { ode.notes } else { started }
   })
 }

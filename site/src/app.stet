@@ -13,6 +13,7 @@ import ./piece_screen
 import ./reservations_screen
 import ./reset_screens
 import ./sign_in { SignInForm }
+import ./theme_editor
 
 // The page's settings, which an ordinary app leaves as they are.
 const config = site.Config {}

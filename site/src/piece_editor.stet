@@ -87,11 +87,11 @@ view PieceFields(edit piece: Draft<Details>, composers: [Text]) {
       for composer in composers { <option value={composer}></option> }
     </datalist>
   </div>
-  <OpeningField typed={edit @piece.notes}/>
+  <NotesField heading="Opening notes" typed={edit @piece.notes}/>
 }
 
 // The text is what's saved. The piano adds to it, and the staff draws what can be read of it.
-view OpeningField(edit typed: Draft<Text>) {
+pub view NotesField(heading: Str, edit typed: Draft<Text>) {
   live words: List<Text> = unicode.words(@typed.text()).map(word => Text(word))
   live tune = @words.filter_map(word => notation.read_note(word))
   live playing = sound.playback(@tune)
@@ -101,7 +101,7 @@ view OpeningField(edit typed: Draft<Text>) {
   fn take_back() { @typed.set(@words[..@words.size - 1].join(" ")) }
 
   <div class="row">
-    <h2>"Opening notes"</h2>
+    <h2>{heading}</h2>
     <span class="muted note-count">"{@tune.size} so far. Enter {min_notes} to {max_notes}."</span>
     <button type="button" class="end" disabled={@words.is_empty()} on.click={take_back()}>
       <Icon name={icons.delete}/>"Remove last note"

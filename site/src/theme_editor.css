@@ -1,0 +1,2 @@
+/* The piano needs more room than a form usually has. */
+form { max-width: none }
