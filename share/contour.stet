@@ -38,6 +38,9 @@ pub proof fn ignores_key(tune: [Note], moved: [Note]) {
 
 pub const max_presses = 60
 
+// A match that starts after a theme's first note has to compare this many.
+pub const min_presses_from_middle = 10
+
 // Writes presses as they're kept in the address, such as "SUUD".
 pub fn write(presses: [Step]) -> Text {
   claim result.bytes == presses.map(byte_for)

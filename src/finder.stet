@@ -1,15 +1,24 @@
 // Searching the catalog by a tune's ups and downs.
 import ../share/contour { Step }
-import ../share/notes { Opening }
+import ../share/notes { Opening, Theme }
 import ./catalog { Entry, shows }
 import ./ranking { Match }
 import ./slips { Mark }
 import ./state { Piece, State }
 
-// `matches_first` is for a piece whose opening ran out before the presses did, with no slip.
+// `matches_first` is for a piece whose theme ran out before the presses did, with no slip.
 pub type Verdict = exact | matches_first(presses: Int) | slipped(slips: Int)
 
-pub data Found { entry: Entry, rank: Int, verdict: Verdict, marks: List<Mark> }
+// `theme` says which of the entry's themes matched, and `start` from which note, each from 0. The
+// marks begin at that note.
+pub data Found {
+  entry: Entry,
+  rank: Int,
+  theme: Size,
+  start: Size,
+  verdict: Verdict,
+  marks: List<Mark>,
+}
 
 // One page of the `total` pieces that were found. Pages are numbered from 1.
 pub data Results { found: List<Found>, total: Size, page: Size, page_count: Size }
@@ -25,7 +34,7 @@ export query search(db: State, presses: Text, page: Int) -> Results by anyone {
 
   steps = contour.read(presses)
   pieces = db.pieces.all().to_list()
-  matches = ranking.search(steps, pieces.map(((_, piece)) => piece.opening))
+  matches = ranking.search(steps, pieces.map(((_, piece)) => notes_of(piece)))
 
   page_count = max(1, matches.size.ceil_div(page_size))
   var results = Results {
@@ -39,18 +48,25 @@ export query search(db: State, presses: Text, page: Int) -> Results by anyone {
   for index in first..min(first + page_size, matches.size) {
     invariant results.found.size == index - first
     invariant every i, found in results.found {
-      found.rank == first + i + 1
-        and is_result_for(found, pieces[matches[first + i].position], steps)
+      found.rank == first + i + 1 and is_result_for(found, matches[first + i], pieces, steps)
     }
 
-    (id, piece) = pieces[matches[index].position]
-    marks = slips.explain(steps, contour.of(piece.opening))
-    verdict = verdict_on(matches[index], steps.size)
-    results.found.push(Found { entry: catalog.entry_for(db, id), rank: index + 1, verdict, marks })
+    Match { position, theme, start, .. } = matches[index]
+    (id, piece) = pieces[position]
+    results.found.push(Found {
+      entry: catalog.entry_for(db, id),
+      rank: index + 1,
+      theme,
+      start,
+      verdict: verdict_on(matches[index], steps.size),
+      marks: slips.explain(steps, contour.of(piece.themes()[theme].notes)[start..]),
+    })
   }
 
   results
 }
+
+fn notes_of(piece: Piece) -> List<Opening> { piece.themes().map(theme => theme.notes) }
 
 fn verdict_on(found: Match, press_count: Size) -> Verdict {
   if found.slips > 0 { return :slipped(found.slips) }
@@ -61,24 +77,27 @@ fn verdict_on(found: Match, press_count: Size) -> Verdict {
 
 // Whether `results` is the right answer to someone who asks for page `asked`.
 spec fn is_page(results: Results, asked: Int, pieces: [(Text, Piece)], presses: [Step]) -> Bool {
-  matches = ranking.search(presses, openings(pieces))
+  matches = ranking.search(presses, all_notes(pieces))
   skipped = (results.page - 1) * page_size
   results.total == matches.size
     and results.page_count == max(1, (matches.size + page_size - 1) / page_size)
     and results.page == min(max(asked, 1), results.page_count)
     and results.found.size == min(page_size, matches.size - skipped)
     and every i, found in results.found {
-      found.rank == skipped + i + 1
-        and is_result_for(found, pieces[matches[skipped + i].position], presses)
+      found.rank == skipped + i + 1 and is_result_for(found, matches[skipped + i], pieces, presses)
     }
 }
 
-spec fn is_result_for(found: Found, row: (Text, Piece), presses: [Step]) -> Bool {
-  tune = contour.of(row.1.opening)
-  shows(found.entry, row)
-    and slips.explains(found.marks, presses, tune)
-    and is_fair(found.verdict, presses, tune)
+spec fn is_result_for(found: Found, best: Match, pieces: [(Text, Piece)], presses: [Step]) -> Bool {
+  shows(found.entry, pieces[best.position])
+    and found.theme == best.theme
+    and found.start == best.start
+    and slips.explains(found.marks, presses, tune_of(found)[found.start..])
+    and is_fair(found.verdict, presses, tune_of(found)[found.start..])
 }
+
+// The contour of the theme that a result draws.
+spec fn tune_of(found: Found) -> [Step] { contour.of(found.entry.themes[found.theme].notes) }
 
 spec fn is_fair(verdict: Verdict, presses: [Step], tune: [Step]) -> Bool {
   slip_count = slips.fewest(presses, tune, 0, 0)
@@ -89,7 +108,11 @@ spec fn is_fair(verdict: Verdict, presses: [Step], tune: [Step]) -> Bool {
   }
 }
 
-spec fn openings(pieces: [(Text, Piece)]) -> [Opening] { pieces.map(((_, piece)) => piece.opening) }
+spec fn all_notes(pieces: [(Text, Piece)]) -> [List<Opening>] {
+  pieces.map(((_, piece)) => notes_of(piece))
+}
+
+spec fn tunes(themes: [Theme]) -> [List<Step>] { themes.map(theme => contour.of(theme.notes)) }
 
 // Whether these are the answers to someone who asks for each page in turn.
 spec fn are_all_pages(pages: [Results], pieces: [(Text, Piece)], presses: [Step]) -> Bool {
@@ -107,17 +130,18 @@ pub proof fn every_close_piece_is_on_a_page(
   position: Size,
 ) {
   require position < pieces.size and are_all_pages(pages, pieces, presses)
-  require ranking.is_close_enough(presses, contour.of(pieces[position].1.opening))
+  require ranking.is_close_enough(presses, tunes(pieces[position].1.themes()))
   claim any page in pages {
     any found in page.found { shows(found.entry, pieces[position]) }
   }
 
-  matches = ranking.search(presses, openings(pieces))
+  matches = ranking.search(presses, all_notes(pieces))
   index = matches.find_where(it => it.position == position) else return
   prove shows(pages[index / page_size].found[index % page_size].entry, pieces[position])
 }
 
-// `meant` is what a customer with a perfect ear would press for the piece at `right`.
+// `meant` is what a customer with a perfect ear would press for one theme of the piece at `right`,
+// from its first note or from a later one where ten presses are compared.
 pub proof fn one_mistake_leaves_the_piece_on_a_page(
   pieces: [(Text, Piece)],
   presses: [Step],
@@ -125,15 +149,23 @@ pub proof fn one_mistake_leaves_the_piece_on_a_page(
   at: Size,
   pages: [Results],
   right: Size,
+  theme: Size,
+  start: Size,
 ) {
   require right < pieces.size and are_all_pages(pages, pieces, presses)
-  require slips.agree(meant, contour.of(pieces[right].1.opening), 0, 0)
+  require theme < pieces[right].1.themes().size
+
+  spec tune = contour.of(pieces[right].1.themes()[theme].notes)
+
+  require start == 0 or (presses.size >= 10 and tune.size - start >= 10)
+  require slips.agree(meant, tune[start..], 0, 0)
   require presses == meant or slips.has_one_mistake(presses, meant, at)
+
   claim any page in pages {
     any found in page.found { shows(found.entry, pieces[right]) }
   }
 
-  ranking.one_mistake_never_drops_the_piece(presses, meant, at, openings(pieces), right)
+  ranking.one_mistake_is_allowed(presses, meant, at, tune, start)
   every_close_piece_is_on_a_page(pieces, presses, pages, right)
 }
 
@@ -143,9 +175,7 @@ pub proof fn only_close_pieces_are_on_a_page(
   page: Results,
 ) {
   require is_page(page, page.page, pieces, presses)
-  claim every found in page.found {
-    ranking.is_close_enough(presses, contour.of(found.entry.themes[0].notes))
-  }
+  claim every found in page.found { ranking.is_allowed(presses, tune_of(found), found.start) }
 }
 
 spec fn has_unique_ids(pieces: [(Text, Piece)]) -> Bool {
@@ -181,18 +211,20 @@ pub proof fn a_piece_is_never_listed_below_a_lower_score(
   require is_page(one, one.page, pieces, presses) and i < one.found.size
   require is_page(later, later.page, pieces, presses) and j < later.found.size
   require one.page < later.page or (one.page == later.page and i < j)
-  claim score(one.found[i].entry, presses) >= score(later.found[j].entry, presses)
+  claim score(one.found[i], presses) >= score(later.found[j], presses)
 
-  // Whatever a slip costs, nothing may push down a piece that fits all that was remembered.
-  claim if later.found[j].verdict is :exact { one.found[i].verdict is :exact }
+  // Whatever a slip costs, nothing may push down a theme that begins with all that was remembered.
+  claim if later.found[j].verdict is :exact and later.found[j].start == 0 {
+    one.found[i].verdict is :exact and one.found[i].start == 0
+  }
 }
 
-spec fn score(entry: Entry, presses: [Step]) -> Int {
-  min(presses.size, entry.themes[0].notes.size - 1) - 4 * slips_from(entry, presses)
+spec fn score(found: Found, presses: [Step]) -> Int {
+  ranking.score_from(presses, tune_of(found), found.start)
 }
 
-spec fn slips_from(entry: Entry, presses: [Step]) -> Int {
-  slips.fewest(presses, contour.of(entry.themes[0].notes), 0, 0)
+spec fn slips_of(found: Found, presses: [Step]) -> Int {
+  ranking.slips_from(presses, tune_of(found), found.start)
 }
 
 pub proof fn an_exact_match_begins_with_every_press(
@@ -226,16 +258,17 @@ pub proof fn a_tie_goes_to_fewer_slips_and_then_the_lower_id(
   require is_page(one, one.page, pieces, presses) and i < one.found.size
   require is_page(later, later.page, pieces, presses) and j < later.found.size
   require one.page < later.page or (one.page == later.page and i < j)
-  claim wins_any_tie(one.found[i].entry, later.found[j].entry, presses)
+  claim wins_any_tie(one.found[i], later.found[j], presses)
 }
 
-spec fn wins_any_tie(a: Entry, b: Entry, presses: [Step]) -> Bool {
+spec fn wins_any_tie(a: Found, b: Found, presses: [Step]) -> Bool {
   score(a, presses) != score(b, presses)
-    or slips_from(a, presses) < slips_from(b, presses)
-    or (slips_from(a, presses) == slips_from(b, presses) and a.id < b.id)
+    or slips_of(a, presses) < slips_of(b, presses)
+    or (slips_of(a, presses) == slips_of(b, presses) and a.entry.id < b.entry.id)
 }
 
-// The titles may change too, since a title can name its key.
+// Each theme may be moved to a key of its own. Titles and names may change too, since they can name
+// a key.
 pub proof fn key_never_affects_a_page(
   pieces: [(Text, Piece)],
   moved: [(Text, Piece)],
@@ -246,7 +279,8 @@ pub proof fn key_never_affects_a_page(
 ) {
   require moved.size == pieces.size
   require every i in 0..pieces.size {
-    moved[i].0 == pieces[i].0 and contour.is_transposed(pieces[i].1.opening, moved[i].1.opening)
+    moved[i].0 == pieces[i].0
+      and ranking.are_transposed(notes_of(pieces[i].1), notes_of(moved[i].1))
   }
 
   require is_page(was, asked, pieces, presses) and is_page(now, asked, moved, presses)
@@ -255,5 +289,5 @@ pub proof fn key_never_affects_a_page(
     found.rank == was.found[i].rank and found.entry.id == was.found[i].entry.id
   }
 
-  ranking.key_never_affects_rank(presses, openings(pieces), openings(moved))
+  ranking.key_never_affects_rank(presses, all_notes(pieces), all_notes(moved))
 }

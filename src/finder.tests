@@ -1,12 +1,14 @@
-import calls { Edit }
-import test_tabs { BrowserTab, css, open_tab, wait }
-import server/scenarios { anonymous }
+import calls { Edit, Seen }
+import test_tabs { BrowserTab, css, open_tab, role, wait }
+import server/scenarios { anonymous, kill, start }
 import ./account { joined, signed_in }
 import ./catalog { for_each_note }
 import ./main { play }
-import ./pieces { Details, ode, twinkle }
-import ./sample
+import ./pieces { Details, entry, ode, twinkle }
+import ./sample { SampleShop }
 import ./stock { shop_with }
+import ./themes { chorus, shop_with_chorus }
+import ./reservations
 
 // Gives the titles from every page.
 fn titles_found(presses: Str) -> List<Text> {
@@ -38,6 +40,19 @@ test "no single mistake drops the right piece" with scenarios {
     signed_in("admin").send(Server.sample.load())
     for meant in ["D", "DUDUD", "DUDUDUDDDUUUDUUU"] {
       for presses in with_one_mistake(meant) { expect titles_found(presses).has("Für Elise") }
+    }
+  })
+}
+
+test "no single mistake drops a piece, from its chorus or from a later note" with scenarios {
+  play(() => {
+    _ = shop_with_chorus()
+    for meant in ["SDDD", "UUUDSDUUDD", "DDDDUUUDSDU"] {
+      for presses in with_one_mistake(meant) {
+        if presses.size >= 10 or meant == "SDDD" {
+          expect titles_found(presses).has("Greensleeves")
+        }
+      }
     }
   })
 }
@@ -165,6 +180,140 @@ test "a match is exact if every press was compared, and none slipped" with scena
     expect verdicts(tab) == ["Ode to Joy: Exact match", "Short Study: 1 slip"]
     tab.click("Up")
     expect verdicts(tab) == ["Ode to Joy: First 14 presses match", "Short Study: 1 slip"]
+  })
+}
+
+// ## Later themes and later notes
+
+// Gives each result's title, any label in brackets, and its verdict.
+fn cards(tab: BrowserTab) -> List<Text> {
+  List.filled_by(tab.count(css(".match")), i => {
+    card = ".match:nth-of-type({i + 1})"
+    labels = tab.texts(css("{card} .theme-label")).map(it => " ({it})").join("")
+    "{tab.texts(css("{card} h3"))[0]}{labels}: {tab.texts(css("{card} .verdict"))[0]}"
+  })
+}
+
+// Gives a letter for each note of the first result, if it has this class, and otherwise a dot.
+fn notes_with(tab: BrowserTab, class: Str) -> Text {
+  staff = ".match:first-of-type .staff"
+  List
+    .filled_by(tab.count(css("{staff} .note")), i => {
+      if tab.count(css("{staff} > :nth-child({i + 2}) .{class}")) == 1 { "x" } else { "." }
+    })
+    .join("")
+}
+
+test "a chorus finds its piece in any key, and removing it leaves a reservation alone"
+    with scenarios, test_tabs {
+  set_time_limit(120s)
+  play(() => {
+    (SampleShop { seller, piece_id }, ann) = (shop_with_chorus(), joined("ann"))
+    tab = ann.open_tab("/?tune=SDDDDDUUUD")
+    listed: List<Text> = ["Greensleeves (Chorus): Exact match", "Canon in D: 1 slip"]
+    expect cards(tab) == listed and tab.is_visible(role(:img, "Notes: {chorus.notes}"))
+    kill()
+    start([])
+    tab.reload()
+    expect cards(tab) == listed
+
+    in_c = themes.Details {
+      ..chorus,
+      notes: "C5 C5 B4 A4 G4 E4 C4 D4 E4 F4 D4 D4 C#4 D4 E4 C#4 A3",
+    }
+
+    id = entry(piece_id).themes[1].id
+    _ = seller.send(Server.themes.change(piece_id, id, Edit.of(chorus, in_c)))
+    tab.reload()
+    expect cards(tab) == listed
+
+    tab.type("I play", "violin")
+    tab.click(css(".match:first-of-type .action button"))
+    (held, offers) = (ann.send(Server.reservations.mine()), entry(piece_id).offers)
+    expect held.map(it => (it.terms.title, it.status)) == [("Greensleeves", :asked)]
+    seller.send(Server.themes.remove(piece_id, Seen.of(entry(piece_id).themes[1])))
+    tab.reload()
+    expect cards(tab) == ["Canon in D: 1 slip"]
+    expect ann.send(Server.reservations.mine()) == held and entry(piece_id).offers == offers
+  })
+}
+
+test "the middle of a tune is found from the tenth press" with scenarios, test_tabs {
+  play(() => {
+    _ = shop_with_chorus()
+    (tab, hint) = (open_tab("/"), "The middle of a tune needs at least ten presses.")
+    expect tab.is_visible(hint) and tab.screen().contains("Hum any part of the tune")
+    tab.visit("/?tune=DDDDSUUSD")
+    expect cards(tab).is_empty() and tab.is_visible(hint)
+    expect tab.has_text(css(".empty"), "If it's from the middle of a tune, keep going.")
+    tab.click("Same")
+    expect cards(tab) == ["Ode to Joy (Opening, from note 5): Exact match"]
+    expect not tab.is_visible(hint)
+    expect notes_with(tab, "ink-unreached") == "xxxx..........."
+    expect notes_with(tab, "ink-matched") == "....xxxxxxxxxxx"
+    for button in ["Same", "Up", "Up"] { tab.click(button) }
+    expect cards(tab) == ["Ode to Joy (Opening, from note 5): First 10 presses match"]
+  })
+}
+
+test "a result is played from its starting note, until the match moves" with scenarios, test_tabs {
+  set_time_limit(120s)
+  play(() => {
+    _ = shop_with_chorus()
+    tab = open_tab("/?tune=DDDDSUUSDS")
+    tab.click("Listen: Ode to Joy")
+    expect notes_with(tab, "sounding") == "....x.........."
+    wait(5500ms)
+    expect notes_with(tab, "sounding") == "..............x"
+    wait(1s)
+    expect tab.is_visible("Listen: Ode to Joy")
+
+    for button in ["Listen: Ode to Joy", "Same"] { tab.click(button) }
+    expect tab.is_visible("Stop: Ode to Joy")
+    tab.click("Start over")
+    expect tab.is_visible("Listen: Ode to Joy") and tab.count(css(".sounding")) == 0
+  })
+}
+
+test "a match from a later note may have a slip, which goes by the theme's own note numbers"
+    with scenarios, test_tabs {
+  play(() => {
+    _ = shop_with_chorus()
+    (tab, ode_from_3) = (open_tab("/?tune=USDDDDSUUSDS"), "Ode to Joy (Opening, from note 3)")
+    expect cards(tab) == ["{ode_from_3}: Exact match"]
+    tab.visit("/?tune=USDDUDSUUSDS")
+    expect cards(tab) == ["{ode_from_3}: 1 slip"]
+    expect tab.texts(css(".slips")) == ["Note 8 doesn't go the way you pressed."]
+    expect notes_with(tab, "ink-slipped") == ".......x......."
+    tab.visit("/?tune=USDDDDSUDUSDS")
+    expect cards(tab) == ["{ode_from_3}: 1 slip"]
+    expect tab.texts(css(".slips")) == ["You may have pressed once too often before note 12."]
+    tab.visit("/?tune=USDDDSUUSDS")
+    expect cards(tab) == ["{ode_from_3}: 1 slip", "Largo from the New World Symphony: 2 slips"]
+    tab.visit("/?tune=USDDUDSUUUDS")
+    expect cards(tab).is_empty() and tab.has_text(css(".empty"), "Nothing on our shelves goes like")
+  })
+}
+
+test "a piece is listed once, by its best match" with scenarios, test_tabs {
+  play(() => {
+    _ = shop_with_chorus()
+    tab = open_tab("/?tune=DDDDUUUDSDUU")
+    expect cards(tab)
+      == ["Greensleeves (Opening, from note 5): Exact match", "Morning Mood: 2 slips"]
+    tab.visit("/?tune=DDDDDUUUDSDU")
+    expect cards(tab) == ["Greensleeves (Chorus, from note 2): Exact match", "Canon in D: 2 slips"]
+    tab.visit("/?tune=UUUUDDDDUUUD")
+    expect cards(tab)[0] == "Greensleeves (Opening): Exact match"
+  })
+}
+
+test "an exact match from a later note can come below a short theme" with scenarios, test_tabs {
+  play(() => {
+    study = Details { title: "Little Study", composer: "Anon", notes: "A4 G4 F4 E4 D4 D4 E4 F4 F4" }
+    _ = shop_with_chorus().seller.send(Server.pieces.add(study))
+    expect cards(open_tab("/?tune=DDDDSUUSDS"))
+      == ["Little Study: First 8 presses match", "Ode to Joy (Opening, from note 5): Exact match"]
   })
 }
 

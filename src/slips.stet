@@ -1,4 +1,4 @@
-// Compares a customer's presses with a piece's contour. A slip is one press that's wrong, missing
+// Compares a customer's presses with a theme's contour. A slip is one press that's wrong, missing
 // or extra. Both begin at the first note, and either may run out first at no cost, since a customer
 // can remember more of a piece than the seller entered, or less.
 import ../share/contour { Step }
@@ -16,8 +16,16 @@ pub spec fn fewest(presses: [Step], tune: [Step], i: Int, j: Int) -> Int {
   min(if_paired, min(if_extra, if_missing))
 }
 
-pub fn count(presses: [Step], tune: [Step]) -> Int {
+fn count(presses: [Step], tune: [Step]) -> Int {
   claim result == fewest(presses, tune, 0, 0)
+
+  count_from_each_note(presses, tune)[0]
+}
+
+// Gives the slips for each of the tune's notes, as if it began there. One pass finds them all.
+pub fn count_from_each_note(presses: [Step], tune: [Step]) -> List<Int> {
+  claim result.size == tune.size + 1
+  claim every start in 0..=tune.size { result[start] == fewest(presses, tune[start..], 0, 0) }
 
   // This works back from the last press. `costs[j]` is for the presses so far and the tune from `j`
   // on.
@@ -35,7 +43,11 @@ pub fn count(presses: [Step], tune: [Step]) -> Int {
     }
   }
 
-  costs[0]
+  prove every start in 0..=tune.size { costs[start] == fewest(presses, tune[start..], 0, 0) } by {
+    only_the_rest_matters(presses, tune, 0, start, 0, 0)
+  }
+
+  costs
 }
 
 // What became of a press, or of a step of the tune that had none.

@@ -3,7 +3,7 @@
 import router
 import extra/data_table/pagination { Pagination }
 import widgets/shortcuts
-import ../../share/contour { max_presses }
+import ../../share/contour { max_presses, min_presses_from_middle }
 import ../../src/finder { Results }
 import ./header_keys
 import ./layout { Layout }
@@ -45,7 +45,7 @@ view FinderScreen(edit tune: Text = "", edit page: Int = 1) at "/" in Layout {
       <hgroup>
         <h1>"How does it go?"</h1>
         <p>
-          "Hum the tune from the start, and tell us whether each note goes up, goes down or stays the same. Don't worry about a slip."
+          "Hum any part of the tune, and tell us whether each note goes up, goes down or stays the same. Don't worry about a slip."
         </p>
       </hgroup>
       <div class="card stack pad"><PressPad presses={@presses} on.act={act(value)}/></div>
@@ -54,7 +54,7 @@ view FinderScreen(edit tune: Text = "", edit page: Int = 1) at "/" in Layout {
       <div on.keydown={event.stop_propagation()}><PlayerPicker/></div>
     </div>
     <div class="stack">
-      <Matches results={@results} has_pressed={not @presses.is_empty()}/>
+      <Matches results={@results} press_count={@presses.size}/>
       if @results.page_count > 1 {
         <Pagination
           page={@results.page}
@@ -69,9 +69,9 @@ view FinderScreen(edit tune: Text = "", edit page: Int = 1) at "/" in Layout {
   </div>
 }
 
-view Matches(results: Results, has_pressed: Bool) {
+view Matches(results: Results, press_count: Size) {
   <h2 id="results-heading" tabindex="-1" aria-live="polite">
-    if has_pressed {
+    if press_count > 0 {
       "{results.total.with_noun("piece", "pieces")} could be it"
     } else {
       "{results.total.with_noun("piece", "pieces")} to choose from"
@@ -80,8 +80,10 @@ view Matches(results: Results, has_pressed: Bool) {
   for found in results.found key found.entry.id { <MatchCard found={found}/> }
   if results.total == 0 {
     <p class="empty">
-      if has_pressed {
-        "Nothing on our shelves begins like that. Undo the presses that you're least sure of, or come in and hum it to us."
+      if press_count >= min_presses_from_middle {
+        "Nothing on our shelves goes like that. Undo the presses that you're least sure of, or come in and hum it to us."
+      } else if press_count > 0 {
+        "Nothing on our shelves begins like that. If it's from the middle of a tune, keep going. Otherwise, undo the presses that you're least sure of."
       } else {
         "The shop hasn't entered any pieces yet."
       }

@@ -4,6 +4,7 @@ h3 { font-family: var(--font-heading); font-size: 1.35rem }
 h3 a { color: inherit; text-decoration: none }
 h3 a:hover { text-decoration: underline }
 .match p { margin-block: 0 }
+.theme-label { font-weight: 600; overflow-wrap: anywhere }
 .slips { color: var(--slipped) }
 .more { width: fit-content }
 

@@ -8,8 +8,17 @@ import ./staff { Ink, Staff }
 
 pub view MatchCard(found: Found) {
   live entry = found.entry
-  live playing = sound.playback(@entry.themes[0].notes)
-  live report = report_on(found.marks, @entry.themes[0].notes.size)
+  live theme = @entry.themes[found.theme]
+  live playing = sound.playback(@theme.notes[found.start..])
+  live report = report_on(found.marks, found.start, @theme.notes.size)
+
+  // Another press may change what matched, and the notes that light up would then be the wrong
+  // ones.
+  task stop_when_the_match_moves {
+    restart on @theme.notes, found.start
+
+    if @playing.is_playing { @playing.toggle() }
+  }
 
   <article class="card stack match">
     <div class="row">
@@ -29,7 +38,16 @@ pub view MatchCard(found: Found) {
       }
       <ListenButton playing={@playing} title={@entry.title}/>
     </div>
-    <Staff tune={@entry.themes[0].notes} inks={@report.inks} sounding={@playing.sounding}/>
+    if found.start > 0 {
+      <p class="theme-label">"{@theme.name}, from note {found.start + 1}"</p>
+    } else if @entry.themes.size > 1 {
+      <p class="theme-label">{@theme.name}</p>
+    }
+    <Staff
+      tune={@theme.notes}
+      inks={@report.inks}
+      sounding={@playing.sounding.map(it => found.start + it)}
+    />
     if not @report.slips.is_empty() { <p class="slips">{@report.slips.join(" ")}</p> }
     if player.current.instrument is not none or player.current.level is not none {
       <PlayableOffers offers={@entry.offers}/>
@@ -49,9 +67,9 @@ pub view MatchCard(found: Found) {
 // `inks` has a color for each note, and `slips` a sentence for each slip.
 data Report { inks: List<Ink> = [], slips: List<Text> = [] }
 
-fn report_on(marks: [Mark], note_count: Int) -> Report {
+fn report_on(marks: [Mark], start: Size, note_count: Int) -> Report {
   if marks.is_empty() { return Report {} }
-  var report = Report { inks: [:matched] }
+  var report = Report { inks: List.filled(start, Ink.unreached) + [Ink.matched] }
   for mark in marks {
     note = report.inks.size + 1
     match mark {

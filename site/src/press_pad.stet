@@ -1,7 +1,7 @@
 // The three buttons that a customer presses, and a drawing of the shape that they make.
 import icons { Icon }
 import widgets/shortcuts { KeyCaps }
-import ../../share/contour { Step, max_presses }
+import ../../share/contour { Step, max_presses, min_presses_from_middle }
 
 pub type PadAction = press(Step) | undo | start_over
 
@@ -55,6 +55,11 @@ pub view PressPad(presses: [Step], on.act: PadAction) {
       for command in commands[..3] key command.label { <KeyCaps keys={command.keys}/> }
     </small>
   </div>
+
+  // This comes after the buttons, so that they stay still when it goes.
+  if presses.size < min_presses_from_middle {
+    <small class="muted middle-hint">"The middle of a tune needs at least ten presses."</small>
+  }
 }
 
 // It's squeezed as it grows, so that it always fits.
