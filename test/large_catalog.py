@@ -1,5 +1,5 @@
 #!/usr/bin/env python3
-"""Gives the built server 2,000 of the longest openings, and searches with the most presses."""
+"""Gives the built server 2,000 pieces of six of the longest themes, and searches with the most presses."""
 import http.client
 import json
 import os
@@ -33,19 +33,39 @@ def sign_in_once_started():
     raise TimeoutError("the server didn't start")
 
 
+def notes_for(tune):
+    return " ".join(SCALE[degree] for degree in tune)
+
+
+def presses_for(tune):
+    return "".join("U" if b > a else "D" if b < a else "S" for a, b in zip(tune, tune[1:]))
+
+
+def best_result(presses):
+    """Takes the quickest of three tries, since the gate runs other tests at the same time."""
+    times = []
+    for _ in range(3):
+        started = time.monotonic()
+        results = call("finder/search", presses=presses.ljust(60, "U"), page=1)
+        times.append(time.monotonic() - started)
+    print(f"The search took {min(times):.3f} to {max(times):.3f} s.")
+    assert min(times) < 0.5
+    best = results["found"][0]
+    return best["entry"]["title"], best["theme"], best["start"]
+
+
 def search_large_catalog():
     random.seed(1)
-    tunes = [random.choices(range(len(SCALE)), k=40) for _ in range(PIECE_COUNT)]
-    for number, tune in enumerate(tunes, start=1):
-        notes = " ".join(SCALE[degree] for degree in tune)
-        call("pieces/add", details={"title": f"Study {number}", "composer": "Anon", "notes": notes})
+    for number in range(1, PIECE_COUNT + 1):
+        tunes = [random.choices(range(len(SCALE)), k=40) for _ in range(6)]
+        details = {"title": f"Study {number}", "composer": "Anon", "notes": notes_for(tunes[0])}
+        piece_id = call("pieces/add", details=details)
+        for part, tune in enumerate(tunes[1:], start=2):
+            call("themes/add", piece_id=piece_id, details={"name": f"Part {part}", "notes": notes_for(tune)})
 
-    last = tunes[-1]
-    meant = "".join("U" if b > a else "D" if b < a else "S" for a, b in zip(last, last[1:]))
-    started = time.monotonic()
-    results = call("finder/search", presses=(meant[:3] + meant[4:]).ljust(60, "U"), page=1)
-    print(f"The search took {time.monotonic() - started:.3f} s.")
-    assert results["found"][0]["entry"]["title"] == f"Study {PIECE_COUNT}"
+    for theme, start in [(0, 0), (5, 9)]:
+        meant = presses_for(tunes[theme][start:])
+        assert best_result(meant[:12] + meant[13:]) == (f"Study {PIECE_COUNT}", theme, start)
     assert call("finder/search", presses="U", page=1)["total"] == PIECE_COUNT
     assert len(call("catalog/list")) == PIECE_COUNT
 
