@@ -44,10 +44,10 @@ Each says what the app does until the owner decides otherwise.
 - From a later note, at least ten presses must be compared, and one slip is allowed for each full seven. The finder says so until there are ten presses.
 - A match's score is the number of presses compared, less four for each slip, and less three if it starts at a later note. The number compared is the smaller of the number of presses and the number of notes after the starting one. Customers aren't shown the score.
 - A piece is listed by the best of its allowed matches: the highest score, then fewer slips, then the earlier theme, then the earlier note.
-- A result draws the theme that matched, with its name and any later start, as in “Opening, from note 5”. A piece with only an opening, matched from its first note, has no label. Notes before the start look like those that weren't reached, slips go by the theme's own note numbers, and Listen plays from the start.
+- A result draws the theme that matched, with its name and any later start, as in “Opening, from note 5”. A piece with only an opening, matched from its first note, has no label. Notes before the start look like those that weren't reached, slips go by the theme's own note numbers, and Listen plays from the starting note. It stops if another press moves the match.
 - A result with no slip whose theme ran out says “First 7 presses match”, with its own number.
 - Of two pieces with the same score, the one with fewer slips comes first, and then the one that was entered first. Titles don't break ties, since a title can name a key.
-- On a phone of 390 by 664, Up, Same, Down and the best result's title show together without scrolling. The buttons don't move as results change.
+- On a phone of 390 by 664, Up, Same, Down and the best result's title show together without scrolling. The buttons don't move as results change. To make room, “I play” and “My level” come after the first result there.
 - On the finder, the arrow keys and Backspace work from the header too. Lists of choices, menus and dialogs keep them for themselves, and so does the account menu's button.
 - Clicking “Find a tune” or the shop's name starts a new search.
 - Easier editions count as a customer's level. The hardest one that's in stock is suggested.

@@ -1,5 +1,5 @@
 import calls { Edit, Seen }
-import test_tabs { BrowserTab, css, open_tab, role, wait }
+import test_tabs { BoundingBox, BrowserTab, css, open_blank_tab, open_tab, role, wait }
 import server/scenarios { anonymous, kill, start }
 import ./account { joined, signed_in }
 import ./catalog { for_each_note }
@@ -426,5 +426,68 @@ test "the buttons stop at sixty presses" with scenarios, test_tabs {
     tab = open_tab("/?tune={"U".repeat(59)}")
     tab.click("Up")
     expect tab.is_disabled("Up") and tab.is_visible("That's plenty to go on.")
+  })
+}
+
+// ## On a phone
+
+fn open_on_a_phone() -> BrowserTab {
+  tab = open_blank_tab()
+  tab.add_touch_screen()
+  tab.resize(390, 664)
+  tab.visit("/")
+  tab
+}
+
+// The tests click these, since Chromium keeps a tapped button pressed down for some real time.
+fn buttons(tab: BrowserTab) -> List<BoundingBox> { tab.bounding_boxes(css(".steps button")) }
+
+// Whether it's all between the header and the links along the bottom.
+fn is_in_view(tab: BrowserTab, box: BoundingBox) -> Bool {
+  (header, links) = (tab.bounding_box(css(".brand")), tab.bounding_box(css(".shell > header nav")))
+  box.y >= header.y + header.height and box.y + box.height <= links.y
+}
+
+test "a phone shows the buttons and the best title together, and the buttons stay still"
+    with scenarios, test_tabs {
+  set_time_limit(120s)
+  play(() => {
+    _ = shop_with_chorus()
+    tab = open_on_a_phone()
+    at_first = buttons(tab)
+    expect at_first.size == 3 and at_first.all(box => is_in_view(tab, box))
+    for button in ["Same", "Up", "Up", "Same", "Down", "Down"] {
+      tab.click(button)
+      expect buttons(tab) == at_first
+    }
+
+    title = tab.bounding_box(css("h3", text: "Ode to Joy"))
+    expect is_in_view(tab, title) and title.height < 35.0 and title.width > 280.0
+
+    // These have a title of two lines, a label, no results, and the most presses.
+    for presses in ["USDDDUUUDD", "DDDDSUUSDS", "SSSSSS", "U".repeat(60)] {
+      tab.visit("/?tune={presses}")
+      expect buttons(tab) == at_first and not tab.overflows_horizontally(css(".finder"))
+      if tab.count(css("h3")) > 0 { expect is_in_view(tab, tab.bounding_boxes(css("h3"))[0]) }
+    }
+  })
+}
+
+test "on a phone that has been scrolled, the buttons stay still as the results run out"
+    with scenarios, test_tabs {
+  set_time_limit(120s)
+  play(() => {
+    _ = shop_with_chorus()
+    tab = open_on_a_phone()
+    tab.scroll_by(css("h1"), 0.0, 220.0)
+    wait(1s)
+    at_first = buttons(tab)
+    expect at_first[0].y < 100.0
+    for _ in 0..11 {
+      tab.click("Same")
+      expect buttons(tab) == at_first
+    }
+
+    expect tab.is_visible("0 pieces could be it")
   })
 }

@@ -45,15 +45,15 @@ view FinderScreen(edit tune: Text = "", edit page: Int = 1) at "/" in Layout {
       <hgroup>
         <h1>"How does it go?"</h1>
         <p>
-          "Hum any part of the tune, and tell us whether each note goes up, goes down or stays the same. Don't worry about a slip."
+          "Hum any part of the tune, and tell us where each note goes. Don't worry about a slip."
         </p>
       </hgroup>
       <div class="card stack pad"><PressPad presses={@presses} on.act={act(value)}/></div>
 
       // The selects need the arrow keys for themselves.
-      <div on.keydown={event.stop_propagation()}><PlayerPicker/></div>
+      <div class="picker" on.keydown={event.stop_propagation()}><PlayerPicker/></div>
     </div>
-    <div class="stack">
+    <div class="stack results">
       <Matches results={@results} press_count={@presses.size}/>
       if @results.page_count > 1 {
         <Pagination

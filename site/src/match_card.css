@@ -1,5 +1,9 @@
 .match { gap: 0.6rem }
-hgroup { gap: 0; flex: 1 1 6rem; min-width: 0; overflow-wrap: anywhere }
+
+/* Where there isn't room for both, the badge and Listen go below the title. */
+.heading { display: flex; align-items: center; gap: 0.5rem; flex: 1 1 auto; min-width: min(100%, 18rem) }
+
+hgroup { gap: 0; flex: 1; min-width: 0; overflow-wrap: anywhere }
 h3 { font-family: var(--font-heading); font-size: 1.35rem }
 h3 a { color: inherit; text-decoration: none }
 h3 a:hover { text-decoration: underline }

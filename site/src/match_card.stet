@@ -22,21 +22,27 @@ pub view MatchCard(found: Found) {
 
   <article class="card stack match">
     <div class="row">
-      if not found.marks.is_empty() { <span class="rank">"{found.rank}"</span> }
-      <hgroup>
-        <h3><a href="/pieces/{@entry.id}">{@entry.title}</a></h3>
-        <p>{@entry.composer}</p>
-      </hgroup>
-      if not found.marks.is_empty() {
-        match found.verdict {
-          :exact => <span class="badge success verdict">"Exact match"</span>
-          :matches_first(count) => <span class="badge verdict">"First {count} presses match"</span>
-          :slipped(count) => <span class="badge warning verdict">
-            {count.with_noun("slip", "slips")}
-          </span>
+      <div class="heading">
+        if not found.marks.is_empty() { <span class="rank">"{found.rank}"</span> }
+        <hgroup>
+          <h3><a href="/pieces/{@entry.id}">{@entry.title}</a></h3>
+          <p>{@entry.composer}</p>
+        </hgroup>
+      </div>
+      <div class="row">
+        if not found.marks.is_empty() {
+          match found.verdict {
+            :exact => <span class="badge success verdict">"Exact match"</span>
+            :matches_first(count) => <span class="badge verdict">
+              "First {count} presses match"
+            </span>
+            :slipped(count) => <span class="badge warning verdict">
+              {count.with_noun("slip", "slips")}
+            </span>
+          }
         }
-      }
-      <ListenButton playing={@playing} title={@entry.title}/>
+        <ListenButton playing={@playing} title={@entry.title}/>
+      </div>
     </div>
     if found.start > 0 {
       <p class="theme-label">"{@theme.name}, from note {found.start + 1}"</p>

@@ -27,3 +27,8 @@
 .keys { display: flex; align-items: center; gap: 0.25rem }
 
 @media (max-width: 55rem) { .keys { display: none } }
+
+@media (max-width: 40rem) {
+  .shape { height: 4.5rem }
+  .steps button { gap: 0; height: 4rem }
+}

@@ -74,6 +74,7 @@ view Shape(presses: [Step]) {
   <svg
     class="shape"
     viewBox="0 0 350 120"
+    preserveAspectRatio="xMinYMid"
     role="img"
     aria-label="Your tune: {presses.map(it => it.name).join(", ")}"
   >

@@ -75,7 +75,7 @@ view EditThemeScreen(piece_id: Text, id: Text) at "/pieces/{piece_id}/themes/{id
 
 view ThemeFields(edit theme: Draft<Details>) {
   <div class="short-form">
-    <Field label="Name" value={edit @theme.name} placeholder="Chorus" autocomplete="off" required/>
+    <Field label="Name" value={edit @theme.name} autocomplete="off" required/>
   </div>
   <NotesField heading="Notes" typed={edit @theme.notes}/>
 }
