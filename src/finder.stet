@@ -1,6 +1,6 @@
 // Searching the catalog by a tune's ups and downs.
 import ../share/contour { Step }
-import ../share/notes { Opening, Theme }
+import ../share/notes { Opening }
 import ./catalog { Entry, shows }
 import ./ranking { Match }
 import ./slips { Mark }
@@ -77,6 +77,7 @@ fn verdict_on(found: Match, press_count: Size) -> Verdict {
 
 // Whether `results` is the right answer to someone who asks for page `asked`.
 spec fn is_page(results: Results, asked: Int, pieces: [(Text, Piece)], presses: [Step]) -> Bool {
+  if not (ranking.search(presses, all_notes(pieces)) returns _) { return false }
   matches = ranking.search(presses, all_notes(pieces))
   skipped = (results.page - 1) * page_size
   results.total == matches.size
@@ -112,8 +113,6 @@ spec fn all_notes(pieces: [(Text, Piece)]) -> [List<Opening>] {
   pieces.map(((_, piece)) => notes_of(piece))
 }
 
-spec fn tunes(themes: [Theme]) -> [List<Step>] { themes.map(theme => contour.of(theme.notes)) }
-
 // Whether these are the answers to someone who asks for each page in turn.
 spec fn are_all_pages(pages: [Results], pieces: [(Text, Piece)], presses: [Step]) -> Bool {
   pages.size >= 1
@@ -130,12 +129,18 @@ pub proof fn every_close_piece_is_on_a_page(
   position: Size,
 ) {
   require position < pieces.size and are_all_pages(pages, pieces, presses)
-  require ranking.is_close_enough(presses, tunes(pieces[position].1.themes()))
+  require ranking.is_close_enough(presses, ranking.contours(notes_of(pieces[position].1)))
   claim any page in pages {
     any found in page.found { shows(found.entry, pieces[position]) }
   }
 
+  prove all_notes(pieces).size == pieces.size
+  prove all_notes(pieces)[position] == notes_of(pieces[position].1)
+  prove identical(all_notes(pieces)[position], notes_of(pieces[position].1))
+  prove ranking.is_close_enough(presses, ranking.contours(all_notes(pieces)[position]))
+
   matches = ranking.search(presses, all_notes(pieces))
+  prove any it in matches { it.position == position }
   index = matches.find_where(it => it.position == position) else return
   prove shows(pages[index / page_size].found[index % page_size].entry, pieces[position])
 }
@@ -176,6 +181,69 @@ pub proof fn only_close_pieces_are_on_a_page(
 ) {
   require is_page(page, page.page, pieces, presses)
   claim every found in page.found { ranking.is_allowed(presses, tune_of(found), found.start) }
+}
+
+// The result is the piece's best match, among all of its themes and all of their notes.
+pub proof fn no_allowed_match_beats_the_one_shown(
+  pieces: [(Text, Piece)],
+  presses: [Step],
+  page: Results,
+  i: Size,
+  theme: Size,
+  start: Size,
+) {
+  require is_page(page, page.page, pieces, presses) and i < page.found.size
+
+  spec found = page.found[i]
+
+  require theme < found.entry.themes.size
+
+  spec tune = contour.of(found.entry.themes[theme].notes)
+
+  require ranking.is_allowed(presses, tune, start)
+
+  claim score(found, presses) >= ranking.score_from(presses, tune, start)
+  claim if score(found, presses) == ranking.score_from(presses, tune, start) {
+    (slips_of(found, presses), found.theme, found.start)
+      <= (ranking.slips_from(presses, tune, start), theme, start)
+  }
+}
+
+// `was` lists the piece at `position`, which has another theme in `later`. The other pieces may
+// have changed in any way.
+pub proof fn adding_a_theme_never_drops_a_piece_or_lowers_its_score(
+  pieces: [(Text, Piece)],
+  later: [(Text, Piece)],
+  position: Size,
+  presses: [Step],
+  was: Results,
+  i: Size,
+  pages: [Results],
+  now: Results,
+  j: Size,
+) {
+  require position < pieces.size and position < later.size
+  require later[position].1.adds_a_theme_to(pieces[position].1)
+  require is_page(was, was.page, pieces, presses) and i < was.found.size
+  require shows(was.found[i].entry, pieces[position]) and are_all_pages(pages, later, presses)
+  require is_page(now, now.page, later, presses)
+  claim any page in pages {
+    any found in page.found { shows(found.entry, later[position]) }
+  }
+
+  claim if j < now.found.size and shows(now.found[j].entry, later[position]) {
+    score(now.found[j], presses) >= score(was.found[i], presses)
+  }
+
+  // The match that it was listed by is still one of its matches.
+  spec before = was.found[i]
+  only_close_pieces_are_on_a_page(pieces, presses, was)
+  prove later[position].1.themes()[before.theme].notes == before.entry.themes[before.theme].notes
+  prove ranking.contours(notes_of(later[position].1))[before.theme] == tune_of(before)
+  every_close_piece_is_on_a_page(later, presses, pages, position)
+  if j < now.found.size and shows(now.found[j].entry, later[position]) {
+    no_allowed_match_beats_the_one_shown(later, presses, now, j, before.theme, before.start)
+  }
 }
 
 spec fn has_unique_ids(pieces: [(Text, Piece)]) -> Bool {
@@ -289,5 +357,12 @@ pub proof fn key_never_affects_a_page(
     found.rank == was.found[i].rank and found.entry.id == was.found[i].entry.id
   }
 
+  prove every i in 0..pieces.size {
+    ranking.are_transposed(all_notes(pieces)[i], all_notes(moved)[i])
+  }
+
   ranking.key_never_affects_rank(presses, all_notes(pieces), all_notes(moved))
+  prove ranking.search(presses, all_notes(pieces)).size == was.total
+  prove ranking.search(presses, all_notes(moved)).size == now.total
+  prove ranking.search(presses, all_notes(moved)) == ranking.search(presses, all_notes(pieces))
 }

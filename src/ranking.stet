@@ -23,8 +23,18 @@ fn Match.sort_key(self) -> (Int, Int) { (-@score(), @slips) }
 // The list is never cut short, since the right piece could be last among many that are as close.
 pub fn search(presses: [Step], pieces: [List<Opening>]) -> List<Match> {
   claim every i in 1..result.size { comes_before(result[i - 1], result[i]) }
+  claim every i in 0..pieces.size {
+    (any found in result { found.position == i }) == is_close_enough(presses, contours(pieces[i]))
+  }
 
-  rank(presses, pieces.map(themes => themes.map(theme => contour.of(theme))))
+  rank(presses, pieces.map(themes => contours(themes)))
+}
+
+pub fn contours(themes: [Opening]) -> List<List<Step>> {
+  claim result.size == themes.size
+  claim every i in 0..themes.size { result[i] == contour.of(themes[i]) }
+
+  themes.map(theme => contour.of(theme))
 }
 
 // These claims leave just one possible result.
@@ -65,7 +75,27 @@ fn best_match(presses: [Step], tunes: [List<Step>], position: Size) -> Match? {
 
   var best: Match? = none
   for theme, tune in tunes {
+    invariant if best is some(it) {
+      it.position == position and it.theme < theme and is_counted(it, presses, tunes)
+    }
+
+    invariant every t in 0..theme {
+      every s in 0..=tunes[t].size { holds_off(best, presses, tunes[t], t, s) }
+    }
+
     for start, slip_count in slips.count_from_each_note(presses, tune) {
+      invariant if best is some(it) {
+        it.position == position
+          and (it.theme < theme or (it.theme == theme and it.start < start))
+          and is_counted(it, presses, tunes)
+      }
+
+      invariant every t in 0..theme {
+        every s in 0..=tunes[t].size { holds_off(best, presses, tunes[t], t, s) }
+      }
+
+      invariant every s in 0..start { holds_off(best, presses, tune, theme, s) }
+
       compared = min(presses.size, tune.size - start)
       found = Match { position, theme, start, slips: slip_count, compared }
       if not found.is_close() { continue }
@@ -123,8 +153,9 @@ spec fn is_counted(found: Match, presses: [Step], tunes: [List<Step>]) -> Bool {
 }
 
 // Within a piece the higher score wins, then fewer slips, the earlier theme and the earlier note.
-spec fn holds_off(found: Match, presses: [Step], tune: [Step], theme: Int, start: Int) -> Bool {
+spec fn holds_off(best: Match?, presses: [Step], tune: [Step], theme: Int, start: Int) -> Bool {
   if not is_allowed(presses, tune, start) { return true }
+  found = best else return false
   (score, slip_count) = (score_from(presses, tune, start), slips_from(presses, tune, start))
   if score_of(found) != score { return score_of(found) > score }
   if found.slips != slip_count { return found.slips < slip_count }
@@ -150,8 +181,6 @@ pub spec fn are_transposed(themes: [Opening], moved: [Opening]) -> Bool {
   moved.size == themes.size
     and every i in 0..themes.size { contour.is_transposed(themes[i], moved[i]) }
 }
-
-pub spec fn contours(themes: [Opening]) -> [List<Step>] { themes.map(theme => contour.of(theme)) }
 
 pub proof fn key_never_affects_rank(
   presses: [Step],

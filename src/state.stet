@@ -31,10 +31,13 @@ pub data Piece {
 
 // Gives the opening, and then the others in the order that they were entered.
 pub fn Piece.themes(self) -> List<Theme> {
-  claim result.size == 1 + @later_themes.size
-  claim result[0].name == "Opening" and result[0].notes == @opening and result[1..] == @later_themes
-
   [Theme { id: "opening", name: "Opening", notes: @opening }] + @later_themes
+}
+
+pub spec fn Piece.adds_a_theme_to(self, was: Piece) -> Bool {
+  @opening == was.opening
+    and @later_themes.size == was.later_themes.size + 1
+    and every i in 0..was.later_themes.size { @later_themes[i] == was.later_themes[i] }
 }
 
 pub type Copies = Int where 0 <= it <= 9_999, "Enter a number from 0 to 9,999."

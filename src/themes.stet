@@ -53,8 +53,7 @@ export mutation add(
   claim if succeeds {
     (old db).pieces.row(piece_id) is some(was)
       and db.pieces.row(piece_id) is some(now)
-      and now.themes().size == was.themes().size + 1
-      and now.themes()[..was.themes().size] == was.themes()
+      and now.adds_a_theme_to(was)
   }
 
   var piece = db.piece(piece_id)
