@@ -134,13 +134,7 @@ pub proof fn every_close_piece_is_on_a_page(
     any found in page.found { shows(found.entry, pieces[position]) }
   }
 
-  prove all_notes(pieces).size == pieces.size
-  prove all_notes(pieces)[position] == notes_of(pieces[position].1)
-  prove identical(all_notes(pieces)[position], notes_of(pieces[position].1))
-  prove ranking.is_close_enough(presses, ranking.contours(all_notes(pieces)[position]))
-
   matches = ranking.search(presses, all_notes(pieces))
-  prove any it in matches { it.position == position }
   index = matches.find_where(it => it.position == position) else return
   prove shows(pages[index / page_size].found[index % page_size].entry, pieces[position])
 }
@@ -239,7 +233,6 @@ pub proof fn adding_a_theme_never_drops_a_piece_or_lowers_its_score(
   spec before = was.found[i]
   only_close_pieces_are_on_a_page(pieces, presses, was)
   prove later[position].1.themes()[before.theme].notes == before.entry.themes[before.theme].notes
-  prove ranking.contours(notes_of(later[position].1))[before.theme] == tune_of(before)
   every_close_piece_is_on_a_page(later, presses, pages, position)
   if j < now.found.size and shows(now.found[j].entry, later[position]) {
     no_allowed_match_beats_the_one_shown(later, presses, now, j, before.theme, before.start)
@@ -357,12 +350,5 @@ pub proof fn key_never_affects_a_page(
     found.rank == was.found[i].rank and found.entry.id == was.found[i].entry.id
   }
 
-  prove every i in 0..pieces.size {
-    ranking.are_transposed(all_notes(pieces)[i], all_notes(moved)[i])
-  }
-
   ranking.key_never_affects_rank(presses, all_notes(pieces), all_notes(moved))
-  prove ranking.search(presses, all_notes(pieces)).size == was.total
-  prove ranking.search(presses, all_notes(moved)).size == now.total
-  prove ranking.search(presses, all_notes(moved)) == ranking.search(presses, all_notes(pieces))
 }

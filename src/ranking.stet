@@ -75,14 +75,6 @@ fn best_match(presses: [Step], tunes: [List<Step>], position: Size) -> Match? {
 
   var best: Match? = none
   for theme, tune in tunes {
-    invariant if best is some(it) {
-      it.position == position and it.theme < theme and is_counted(it, presses, tunes)
-    }
-
-    invariant every t in 0..theme {
-      every s in 0..=tunes[t].size { holds_off(best, presses, tunes[t], t, s) }
-    }
-
     for start, slip_count in slips.count_from_each_note(presses, tune) {
       invariant if best is some(it) {
         it.position == position
