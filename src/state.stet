@@ -34,6 +34,12 @@ pub fn Piece.themes(self) -> List<Theme> {
   [Theme { id: "opening", name: "Opening", notes: @opening }] + @later_themes
 }
 
+// The search and its claims both read a piece through `themes`, so this pins that down.
+pub proof fn no_theme_is_left_out(piece: Piece) {
+  claim piece.themes()[0].name == "Opening" and piece.themes()[0].notes == piece.opening
+  claim piece.themes()[1..] == piece.later_themes
+}
+
 pub spec fn Piece.adds_a_theme_to(self, was: Piece) -> Bool {
   @opening == was.opening
     and @later_themes.size == was.later_themes.size + 1
