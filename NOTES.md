@@ -3,7 +3,7 @@
 ## Open questions
 Each says what the app does until the owner decides otherwise.
 
-- **Should the end of a theme be findable by itself?** A match from a later note needs ten presses compared, and only the notes that the seller entered can be compared. So none starts in a theme's last ten notes, however many presses there are, and a theme of 11 notes or fewer is only found from its first.
+- **Is a list of their own the right place for long shots?** The ticket keeps them out of the heading's count and pages, and doesn't say where they go. They can't be dropped, since SPEC.md says that one mistake never drops the right piece, and that piece can be a long shot. With the samples, SUDUDUDDDUUU is Jesu, Joy of Man's Desiring from note 5 with one wrong press [3], five below Für Elise [8]. So they're all behind one button, “Not it? Show 1 long shot”.
 
 ## Rules that always hold
 ### Who may do what
@@ -14,11 +14,13 @@ Each says what the app does until the owner decides otherwise.
 
 ### Finding a tune
 - The key of a theme never affects any rank, even if each theme is moved to a different key.
-- One wrong, missing or extra press never drops the right piece from the results, from any theme's first note, or from any later note where ten presses are compared.
+- One wrong, missing or extra press never drops the right piece from the results, from any theme's first note, or from any later note where ten presses are compared. It may be among the long shots, so those can always be reached.
 - Adding a theme never drops its piece from a search or lowers its score.
 - A piece is never listed below one with a lower score. An exact match from a first note comes before all the rest.
 - A result says “Exact match” only if every press was compared, and none slipped.
-- Each piece that's close enough is listed once, on one page of the results, and no other piece is on any.
+- Each piece that's close enough is listed once, on one page of the results or of their long shots, and no other piece is on any.
+- The best result is never a long shot, so a search that finds anything shows at least one card.
+- The number in “3 pieces could be it” is the number of cards on that heading's pages. Their ranks run from 1 with no gap, and none is a long shot.
 - A suggested edition is never too hard for me, for another instrument, or out of stock.
 
 ### Stock and reservations
@@ -47,6 +49,9 @@ Each says what the app does until the owner decides otherwise.
 - A result draws the theme that matched, with its name and any later start, as in “Opening, from note 5”. A piece with only an opening, matched from its first note, has no label. Notes before the start look like those that weren't reached, slips go by the theme's own note numbers, and Listen plays from the starting note. It stops if another press moves the match.
 - A result with no slip whose theme ran out says “First 7 presses match”, with its own number.
 - Of two pieces with the same score, the one with fewer slips comes first, and then the one that was entered first. Titles don't break ties, since a title can name a key.
+- A result is a long shot if its score is more than four below the best of the whole search. That's worked out afresh from the presses and the catalog alone, and with no presses there are none.
+- If there are long shots, a button under the results shows them in place of the rest, with a heading such as “2 long shots”, and another goes back. They keep their ranks, which carry on from the others. The address remembers which list is shown. Any press goes back to the likely pieces, and so does running out of long shots.
+- Each list has six to a page, and an address that asks for a page past its last gives its last.
 - On a phone of 390 by 664, Up, Same, Down and the best result's title show together without scrolling. The buttons don't move as results change. To make room, “I play” and “My level” come after the first result there.
 - On the finder, the arrow keys and Backspace work from the header too. Lists of choices, menus and dialogs keep them for themselves, and so does the account menu's button.
 - Clicking “Find a tune” or the shop's name starts a new search.
