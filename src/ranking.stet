@@ -99,6 +99,15 @@ fn best_match(presses: [Step], tunes: [List<Step>], position: Size) -> Match? {
   best
 }
 
+// A result that scores more than this below the best is a long shot.
+const likely_margin = 4
+
+// Given what a search found, says how many come before its long shots.
+pub fn count_likely(matches: [Match]) -> Size {
+  best = matches.first() else return 0
+  matches.find_where(found => found.score() < best.score() - likely_margin) else matches.size
+}
+
 // ## The rules, as the shop gives them
 // A match is counted as if its theme began at `start`.
 

@@ -99,6 +99,30 @@ test "Greensleeves and Ode to Joy get the scores that the shop worked out by han
   expect best("USDDDSUUSDS", ode) == (1, 3, 4)
 }
 
+// ## Long shots
+
+fn likely_count(presses: Str, tunes: [Str]) -> Size {
+  count_likely(rank(contour.read(presses), tunes.map(tune => [contour.read(tune)])))
+}
+
+// Gives a tune that's all ups, which scores its length if there are that many presses of Up.
+fn ups(count: Int) -> Text { "U".repeat(count) }
+
+test "four below the best is likely, and five below is a long shot" {
+  expect likely_count(ups(12), [ups(8), ups(12)]) == 2
+  expect likely_count(ups(12), [ups(7), ups(12)]) == 1
+}
+
+test "a long shot is measured from the best, and not from the result above it" {
+  expect likely_count(ups(13), [ups(7), ups(10), ups(13)]) == 2
+}
+
+test "there are no long shots in a tie, however low, or with no presses or no results" {
+  expect likely_count("U", ["DDDDDDD", "SSSSSSS"]) == 2
+  expect likely_count("", [ups(7), ups(39)]) == 2
+  expect likely_count("UD", []) == 0
+}
+
 // ## Against a plain model, which tries every start by itself
 
 // The usual table of edit distances, in which either side may stop at the other's end.
@@ -141,6 +165,10 @@ fn plain_search(presses: [Step], pieces: [List<List<Step>>]) -> List<List<Int>> 
   listed
 }
 
+fn plain_long_shots(listed: [List<Int>]) -> List<List<Int>> {
+  listed.filter(row => listed.any(other => row[0] - other[0] > 4))
+}
+
 fn any_steps(edit rng: random.Rng, count: Int) -> List<Step> {
   List.filled_by(count, _ => Step.all[rng.below(3)])
 }
@@ -163,7 +191,9 @@ test "a search agrees with the plain model" (seed: u32) {
   presses = any_steps(edit rng, rng.below(26))
   pieces =
     List.filled_by(4, _ => List.filled_by(1 + rng.below(3), _ => theme_near(edit rng, presses)))
+  (matches, listed) = (rank(presses, pieces), plain_search(presses, pieces))
   ranked: List<List<Int>> =
-    rank(presses, pieces).map(it => [-it.score(), it.slips, it.position, it.theme, it.start])
-  expect ranked == plain_search(presses, pieces)
+    matches.map(it => [-it.score(), it.slips, it.position, it.theme, it.start])
+  expect ranked == listed
+  expect ranked[count_likely(matches)..] == plain_long_shots(listed)
 }
