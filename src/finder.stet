@@ -20,13 +20,30 @@ pub data Found {
   marks: List<Mark>,
 }
 
-// One page of the `total` pieces that were found. Pages are numbered from 1.
-pub data Results { found: List<Found>, total: Size, page: Size, page_count: Size }
+// Long shots have pages of their own. They aren't dropped, since one slip can make the right piece
+// one of them.
+pub type Group = likely | long_shots
+
+// One page of the `total` pieces in a group. Each group's pages are numbered from 1.
+pub data Results {
+  group: Group,
+  found: List<Found>,
+  total: Size,
+  page: Size,
+  page_count: Size,
+  long_shot_count: Size,
+}
 
 const page_size = 6
 
-// `presses` is written as it is in the address. A page that's past the end gives the last one.
-export query search(db: State, presses: Text, page: Int) -> Results by anyone {
+// `presses` is written as it is in the address. A page that's past the end gives the last one, and
+// asking for long shots when there are none gives the likely pieces.
+export query search(
+  db: State,
+  presses: Text,
+  page: Int,
+  group: Group = :likely,
+) -> Results by anyone {
   claim succeeds and is_page(result, page, db.pieces.entries(), contour.read(presses))
   claim succeeds and every found in result.found {
     catalog.are_offers_for(found.entry.offers, db, found.entry.id)
@@ -36,16 +53,23 @@ export query search(db: State, presses: Text, page: Int) -> Results by anyone {
   pieces = db.pieces.all().to_list()
   matches = ranking.search(steps, pieces.map(((_, piece)) => notes_of(piece)))
 
-  page_count = max(1, matches.size.ceil_div(page_size))
+  likely_count = ranking.count_likely(matches)
+  long_shot_count = matches.size - likely_count
+  shown = if long_shot_count > 0 { group } else { Group.likely }
+  (from, total) = if shown is :likely { (0, likely_count) } else { (likely_count, long_shot_count) }
+
+  page_count = max(1, total.ceil_div(page_size))
   var results = Results {
+    group: shown,
     found: [],
-    total: matches.size,
+    total,
     page: page.clamp(1, page_count),
     page_count,
+    long_shot_count,
   }
 
-  first = (results.page - 1) * page_size
-  for index in first..min(first + page_size, matches.size) {
+  first = from + (results.page - 1) * page_size
+  for index in first..min(first + page_size, from + total) {
     invariant results.found.size == index - first
     invariant every i, found in results.found {
       found.rank == first + i + 1 and is_result_for(found, matches[first + i], pieces, steps)

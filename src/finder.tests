@@ -5,19 +5,25 @@ import ./account { joined, signed_in }
 import ./catalog { for_each_note }
 import ./main { play }
 import ./pieces { Details, entry, ode, twinkle }
-import ./sample { SampleShop }
+import ./sample { SampleShop, sample_shop }
 import ./stock { shop_with }
 import ./themes { chorus, shop_with_chorus }
 import ./reservations
 
-// Gives the titles from every page.
+// Gives the titles from every page, with the long shots last.
 fn titles_found(presses: Str) -> List<Text> {
-  var titles = List<Text>(), page = 1
+  var titles = List<Text>(), group = Group.likely, page = 1
   loop {
-    results = anonymous().send(Server.finder.search(presses, page))
+    results = anonymous().send(Server.finder.search(presses, page, group: group))
     titles.append(results.found.map(found => found.entry.title))
-    if page == results.page_count { return titles }
-    page += 1
+    if page < results.page_count {
+      page += 1
+    } else if group is :likely and results.long_shot_count > 0 {
+      group = :long_shots
+      page = 1
+    } else {
+      return titles
+    }
   }
 }
 
@@ -177,9 +183,11 @@ test "a match is exact if every press was compared, and none slipped" with scena
     (_, tab) = (load_samples_and_short_study(), open_tab("/?tune=SUUSDDU"))
     expect verdicts(tab) == ["Short Study: Exact match", "Ode to Joy: 1 slip"]
     tab.visit("/?tune=SUUSDDDDSUUSDS")
-    expect verdicts(tab) == ["Ode to Joy: Exact match", "Short Study: 1 slip"]
+    expect verdicts(tab) == ["Ode to Joy: Exact match"]
+    expect open_long_shots(tab) == ["Short Study: 1 slip"]
     tab.click("Up")
-    expect verdicts(tab) == ["Ode to Joy: First 14 presses match", "Short Study: 1 slip"]
+    expect verdicts(tab) == ["Ode to Joy: First 14 presses match"]
+    expect open_long_shots(tab) == ["Short Study: 1 slip"]
   })
 }
 
@@ -192,6 +200,12 @@ fn cards(tab: BrowserTab) -> List<Text> {
     labels = tab.texts(css("{card} .theme-label")).map(it => " ({it})").join("")
     "{tab.texts(css("{card} h3"))[0]}{labels}: {tab.texts(css("{card} .verdict"))[0]}"
   })
+}
+
+// Presses the button that shows the long shots, and gives their cards.
+fn open_long_shots(tab: BrowserTab) -> List<Text> {
+  tab.click(css(".other-group"))
+  cards(tab)
 }
 
 // Gives a letter for each note of the first result, if it has this class, and otherwise a dot.
@@ -299,10 +313,11 @@ test "a piece is listed once, by its best match" with scenarios, test_tabs {
   play(() => {
     _ = shop_with_chorus()
     tab = open_tab("/?tune=DDDDUUUDSDUU")
-    expect cards(tab)
-      == ["Greensleeves (Opening, from note 5): Exact match", "Morning Mood: 2 slips"]
+    expect cards(tab) == ["Greensleeves (Opening, from note 5): Exact match"]
+    expect open_long_shots(tab) == ["Morning Mood: 2 slips"]
     tab.visit("/?tune=DDDDDUUUDSDU")
-    expect cards(tab) == ["Greensleeves (Chorus, from note 2): Exact match", "Canon in D: 2 slips"]
+    expect cards(tab) == ["Greensleeves (Chorus, from note 2): Exact match"]
+    expect open_long_shots(tab) == ["Canon in D: 2 slips"]
     tab.visit("/?tune=UUUUDDDDUUUD")
     expect cards(tab)[0] == "Greensleeves (Opening): Exact match"
   })
@@ -426,6 +441,34 @@ test "the buttons stop at sixty presses" with scenarios, test_tabs {
     tab = open_tab("/?tune={"U".repeat(59)}")
     tab.click("Up")
     expect tab.is_disabled("Up") and tab.is_visible("That's plenty to go on.")
+  })
+}
+
+// ## Long shots
+
+// Gives the heading, the ranks on the page, and any button for the other group.
+fn outline(tab: BrowserTab) -> Text {
+  ranks = tab.texts(css(".rank")).join(" ")
+  (tab.texts(css("#results-heading")) + [ranks] + tab.texts(css(".other-group"))).join(" | ")
+}
+
+test "a piece that one wrong press makes a long shot is a click away" with scenarios, test_tabs {
+  play(() => {
+    _ = sample_shop()
+    tab = open_tab("/?tune=SUDUDUDDDUUU")
+    expect outline(tab) == "1 piece could be it | 1 | Not it? Show 1 long shot"
+    expect cards(tab) == ["Für Elise: 1 slip"]
+    listed: List<Text> = ["Jesu, Joy of Man's Desiring (Opening, from note 5): 1 slip"]
+    expect open_long_shots(tab) == listed and tab.is_focused(css("#results-heading"))
+    expect outline(tab) == "1 long shot | 2 | Back to the best matches"
+    tab.reload()
+    expect cards(tab) == listed
+    tab.click("Back to the best matches")
+    expect cards(tab) == ["Für Elise: 1 slip"] and tab.address() == "/?tune=SUDUDUDDDUUU"
+    _ = open_long_shots(tab)
+    tab.press("down")
+    expect outline(tab).starts_with("1 piece could be it | 1 |")
+    expect tab.address() == "/?tune=SUDUDUDDDUUUD"
   })
 }
 

@@ -4,15 +4,15 @@ import router
 import extra/data_table/pagination { Pagination }
 import widgets/shortcuts
 import ../../share/contour { max_presses, min_presses_from_middle }
-import ../../src/finder { Results }
+import ../../src/finder { Group, Results }
 import ./header_keys
 import ./layout { Layout }
 import ./match_card { MatchCard }
 import ./player { PlayerPicker }
 import ./press_pad { PadAction, PressPad }
 
-view FinderScreen(edit tune: Text = "", edit page: Int = 1) at "/" in Layout {
-  live results = await Server.finder.search(@tune, @page)
+view FinderScreen(edit tune: Text = "", edit page: Int = 1, edit show: Group = :likely) at "/" in Layout {
+  live results = await Server.finder.search(@tune, @page, group: @show)
   live presses = contour.read(@tune)
   var listener = shortcuts.Listener()
 
@@ -28,6 +28,13 @@ view FinderScreen(edit tune: Text = "", edit page: Int = 1) at "/" in Layout {
 
     @tune = contour.write(steps)
     @page = 1
+    @show = :likely
+  }
+
+  fn turn_to(group: Group, number: Int) {
+    @show = group
+    @page = number
+    Window.focus("results-heading")
   }
 
   task take_keys_from_header {
@@ -59,11 +66,15 @@ view FinderScreen(edit tune: Text = "", edit page: Int = 1) at "/" in Layout {
         <Pagination
           page={@results.page}
           page_count={@results.page_count}
-          on.change={
-            @page = value
-            Window.focus("results-heading")
-          }
+          on.change={turn_to(@results.group, value)}
         />
+      }
+      if @results.group is :long_shots {
+        <button class="ghost other-group" on.click={turn_to(:likely, 1)}>"Back to the best matches"</button>
+      } else if @results.long_shot_count > 0 {
+        <button class="ghost other-group" on.click={turn_to(:long_shots, 1)}>
+          "Not it? Show {@results.long_shot_count.with_noun("long shot", "long shots")}"
+        </button>
       }
     </div>
   </div>
@@ -71,7 +82,9 @@ view FinderScreen(edit tune: Text = "", edit page: Int = 1) at "/" in Layout {
 
 view Matches(results: Results, press_count: Size) {
   <h2 id="results-heading" tabindex="-1" aria-live="polite">
-    if press_count > 0 {
+    if results.group is :long_shots {
+      {results.total.with_noun("long shot", "long shots")}
+    } else if press_count > 0 {
       "{results.total.with_noun("piece", "pieces")} could be it"
     } else {
       "{results.total.with_noun("piece", "pieces")} to choose from"
