@@ -11,7 +11,11 @@ import ./match_card { MatchCard }
 import ./player { PlayerPicker }
 import ./press_pad { PadAction, PressPad }
 
-view FinderScreen(edit tune: Text = "", edit page: Int = 1, edit show: Group = :likely) at "/" in Layout {
+view FinderScreen(
+  edit tune: Text = "",
+  edit page: Int = 1,
+  edit show: Group = :likely,
+) at "/" in Layout {
   live results = await Server.finder.search(@tune, @page, group: @show)
   live presses = contour.read(@tune)
   var listener = shortcuts.Listener()
@@ -70,9 +74,11 @@ view FinderScreen(edit tune: Text = "", edit page: Int = 1, edit show: Group = :
         />
       }
       if @results.group is :long_shots {
-        <button class="ghost other-group" on.click={turn_to(:likely, 1)}>"Back to the best matches"</button>
+        <button class="other-group" on.click={turn_to(:likely, 1)}>
+          "Back to the best matches"
+        </button>
       } else if @results.long_shot_count > 0 {
-        <button class="ghost other-group" on.click={turn_to(:long_shots, 1)}>
+        <button class="other-group" on.click={turn_to(:long_shots, 1)}>
           "Not it? Show {@results.long_shot_count.with_noun("long shot", "long shots")}"
         </button>
       }
