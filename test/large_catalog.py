@@ -41,16 +41,20 @@ def presses_for(tune):
     return "".join("U" if b > a else "D" if b < a else "S" for a, b in zip(tune, tune[1:]))
 
 
-def best_result(presses):
+def timed_search(presses, page, group):
     """Takes the quickest of three tries, since the gate runs other tests at the same time."""
     times = []
     for _ in range(3):
         started = time.monotonic()
-        results = call("finder/search", presses=presses.ljust(60, "U"), page=1)
+        results = call("finder/search", presses=presses, page=page, group=group)
         times.append(time.monotonic() - started)
     print(f"The search took {min(times):.3f} to {max(times):.3f} s.")
     assert min(times) < 0.5
-    best = results["found"][0]
+    return results
+
+
+def best_result(presses):
+    best = timed_search(presses.ljust(60, "U"), 1, "likely")["found"][0]
     return best["entry"]["title"], best["theme"], best["start"]
 
 
@@ -66,6 +70,13 @@ def search_large_catalog():
     for theme, start in [(0, 0), (5, 9)]:
         meant = presses_for(tunes[theme][start:])
         assert best_result(meant[:12] + meant[13:]) == (f"Study {PIECE_COUNT}", theme, start)
+
+    # A dozen right presses leave over a hundred long shots, and the last can still be reached.
+    presses = presses_for(tunes[0])[:12]
+    likely, last = timed_search(presses, 1, "likely"), timed_search(presses, PIECE_COUNT, "long_shots")
+    print(f"{likely['total']} could be it, and {last['total']} are long shots.")
+    assert last["total"] == likely["long_shot_count"] > 100
+    assert last["found"][-1]["rank"] == likely["total"] + last["total"]
     assert call("finder/search", presses="U", page=1)["total"] == PIECE_COUNT
     assert len(call("catalog/list")) == PIECE_COUNT
 
