@@ -44,7 +44,7 @@ export query search(
   page: Int,
   group: Group = :likely,
 ) -> Results by anyone {
-  claim succeeds and is_page(result, page, db.pieces.entries(), contour.read(presses))
+  claim succeeds and is_page(result, group, page, db.pieces.entries(), contour.read(presses))
   claim succeeds and every found in result.found {
     catalog.are_offers_for(found.entry.offers, db, found.entry.id)
   }
@@ -99,24 +99,42 @@ fn verdict_on(found: Match, press_count: Size) -> Verdict {
 
 // ## What a page has to hold
 
-// Whether `results` is the right answer to someone who asks for page `asked`.
-spec fn is_page(results: Results, asked: Int, pieces: [(Text, Piece)], presses: [Step]) -> Bool {
+// Whether `results` is the right answer to someone who asks for page `asked` of `group`.
+spec fn is_page(
+  results: Results,
+  group: Group,
+  asked: Int,
+  pieces: [(Text, Piece)],
+  presses: [Step],
+) -> Bool {
   if not (ranking.search(presses, all_notes(pieces)) returns _) { return false }
   matches = ranking.search(presses, all_notes(pieces))
-  skipped = (results.page - 1) * page_size
-  results.total == matches.size
-    and results.page_count == max(1, (matches.size + page_size - 1) / page_size)
+  if not (ranking.count_likely(matches) returns _) { return false }
+  likely_count = ranking.count_likely(matches)
+  from = if results.group is :likely { 0 } else { likely_count }
+  to = if results.group is :likely { likely_count } else { matches.size }
+  skipped = from + (results.page - 1) * page_size
+  results.long_shot_count == matches.size - likely_count
+    and (results.group is :long_shots) == (group is :long_shots and results.long_shot_count > 0)
+    and results.total == to - from
+    and results.page_count == max(1, pages_for(results.total))
     and results.page == min(max(asked, 1), results.page_count)
-    and results.found.size == min(page_size, matches.size - skipped)
+    and results.found.size == min(page_size, to - skipped)
     and every i, found in results.found {
       found.rank == skipped + i + 1 and is_result_for(found, matches[skipped + i], pieces, presses)
     }
 }
 
+spec fn pages_for(count: Int) -> Int { (count + page_size - 1) / page_size }
+
+spec fn is_some_page(results: Results, pieces: [(Text, Piece)], presses: [Step]) -> Bool {
+  is_page(results, results.group, results.page, pieces, presses)
+}
+
 spec fn is_result_for(found: Found, best: Match, pieces: [(Text, Piece)], presses: [Step]) -> Bool {
   shows(found.entry, pieces[best.position])
-    and found.theme == best.theme
-    and found.start == best.start
+    and found.theme == best.theme < found.entry.themes.size
+    and found.start == best.start <= tune_of(found).size
     and slips.explains(found.marks, presses, tune_of(found)[found.start..])
     and is_fair(found.verdict, presses, tune_of(found)[found.start..])
 }
@@ -137,11 +155,25 @@ spec fn all_notes(pieces: [(Text, Piece)]) -> [List<Opening>] {
   pieces.map(((_, piece)) => notes_of(piece))
 }
 
-// Whether these are the answers to someone who asks for each page in turn.
+// Whether these are the answers to someone who asks for each page in turn, and then for each page
+// of the long shots that the first page tells of.
 spec fn are_all_pages(pages: [Results], pieces: [(Text, Piece)], presses: [Step]) -> Bool {
-  pages.size >= 1
-    and pages.size == pages[0].page_count
-    and every i, page in pages { is_page(page, i + 1, pieces, presses) }
+  first = pages.first() else return false
+  pages.size == first.page_count + pages_for(first.long_shot_count)
+    and is_page(first, :likely, 1, pieces, presses)
+    and every i, page in pages {
+      if i < first.page_count {
+        is_page(page, :likely, i + 1, pieces, presses)
+      } else {
+        is_page(page, :long_shots, i + 1 - first.page_count, pieces, presses)
+      }
+    }
+}
+
+// Whether someone who reads every page comes to card `i` of `one` before card `j` of `later`.
+spec fn is_above(one: Results, i: Size, later: Results, j: Size) -> Bool {
+  if one.group != later.group { return one.group is :likely }
+  one.page < later.page or (one.page == later.page and i < j)
 }
 
 // ## What follows for a customer
@@ -160,7 +192,14 @@ pub proof fn every_close_piece_is_on_a_page(
 
   matches = ranking.search(presses, all_notes(pieces))
   index = matches.find_where(it => it.position == position) else return
-  prove shows(pages[index / page_size].found[index % page_size].entry, pieces[position])
+  if index < pages[0].total {
+    prove shows(pages[index / page_size].found[index % page_size].entry, pieces[position])
+  } else {
+    // The long shots begin on a new page.
+    (at, page) =
+      (index - pages[0].total, pages[0].page_count + (index - pages[0].total) / page_size)
+    prove shows(pages[page].found[at % page_size].entry, pieces[position])
+  }
 }
 
 // `meant` is what a customer with a perfect ear would press for one theme of the piece at `right`,
@@ -197,7 +236,7 @@ pub proof fn only_close_pieces_are_on_a_page(
   presses: [Step],
   page: Results,
 ) {
-  require is_page(page, page.page, pieces, presses)
+  require is_some_page(page, pieces, presses)
   claim every found in page.found { ranking.is_allowed(presses, tune_of(found), found.start) }
 }
 
@@ -210,7 +249,7 @@ pub proof fn no_allowed_match_beats_the_one_shown(
   theme: Size,
   start: Size,
 ) {
-  require is_page(page, page.page, pieces, presses) and i < page.found.size
+  require is_some_page(page, pieces, presses) and i < page.found.size
 
   spec found = page.found[i]
 
@@ -242,9 +281,9 @@ pub proof fn adding_a_theme_never_drops_a_piece_or_lowers_its_score(
 ) {
   require position < pieces.size and position < later.size
   require later[position].1.adds_a_theme_to(pieces[position].1)
-  require is_page(was, was.page, pieces, presses) and i < was.found.size
+  require is_some_page(was, pieces, presses) and i < was.found.size
   require shows(was.found[i].entry, pieces[position]) and are_all_pages(pages, later, presses)
-  require is_page(now, now.page, later, presses)
+  require is_some_page(now, later, presses)
   claim any page in pages {
     any found in page.found { shows(found.entry, later[position]) }
   }
@@ -280,9 +319,11 @@ pub proof fn no_piece_is_listed_twice(
   j: Size,
 ) {
   require has_unique_ids(pieces)
-  require is_page(one, one.page, pieces, presses) and i < one.found.size
-  require is_page(other, other.page, pieces, presses) and j < other.found.size
-  claim if one.found[i].entry.id == other.found[j].entry.id { one.page == other.page and i == j }
+  require is_some_page(one, pieces, presses) and i < one.found.size
+  require is_some_page(other, pieces, presses) and j < other.found.size
+  claim if one.found[i].entry.id == other.found[j].entry.id {
+    one.group == other.group and one.page == other.page and i == j
+  }
 }
 
 pub proof fn a_piece_is_never_listed_below_a_lower_score(
@@ -293,9 +334,9 @@ pub proof fn a_piece_is_never_listed_below_a_lower_score(
   later: Results,
   j: Size,
 ) {
-  require is_page(one, one.page, pieces, presses) and i < one.found.size
-  require is_page(later, later.page, pieces, presses) and j < later.found.size
-  require one.page < later.page or (one.page == later.page and i < j)
+  require is_some_page(one, pieces, presses) and i < one.found.size
+  require is_some_page(later, pieces, presses) and j < later.found.size
+  require is_above(one, i, later, j)
   claim score(one.found[i], presses) >= score(later.found[j], presses)
 
   // Whatever a slip costs, nothing may push down a theme that begins with all that was remembered.
@@ -340,10 +381,12 @@ pub proof fn a_tie_goes_to_fewer_slips_and_then_the_lower_id(
   j: Size,
 ) {
   require is_in_id_order(pieces)
-  require is_page(one, one.page, pieces, presses) and i < one.found.size
-  require is_page(later, later.page, pieces, presses) and j < later.found.size
-  require one.page < later.page or (one.page == later.page and i < j)
+  require is_some_page(one, pieces, presses) and i < one.found.size
+  require is_some_page(later, pieces, presses) and j < later.found.size
+  require is_above(one, i, later, j)
   claim wins_any_tie(one.found[i], later.found[j], presses)
+
+  prove one.found[i].rank < later.found[j].rank
 }
 
 spec fn wins_any_tie(a: Found, b: Found, presses: [Step]) -> Bool {
@@ -358,6 +401,7 @@ pub proof fn key_never_affects_a_page(
   pieces: [(Text, Piece)],
   moved: [(Text, Piece)],
   presses: [Step],
+  group: Group,
   asked: Int,
   was: Results,
   now: Results,
@@ -368,11 +412,110 @@ pub proof fn key_never_affects_a_page(
       and ranking.are_transposed(notes_of(pieces[i].1), notes_of(moved[i].1))
   }
 
-  require is_page(was, asked, pieces, presses) and is_page(now, asked, moved, presses)
+  require is_page(was, group, asked, pieces, presses) and is_page(now, group, asked, moved, presses)
+  claim now.group == was.group and now.long_shot_count == was.long_shot_count
   claim now.total == was.total and now.found.size == was.found.size
   claim every i, found in now.found {
     found.rank == was.found[i].rank and found.entry.id == was.found[i].entry.id
   }
 
   ranking.key_never_affects_rank(presses, all_notes(pieces), all_notes(moved))
+}
+
+// ## Long shots
+
+// `first` is the page that a press leads to, so its first card is the best of the whole search.
+pub proof fn a_long_shot_is_more_than_four_below_the_best(
+  pieces: [(Text, Piece)],
+  presses: [Step],
+  first: Results,
+  page: Results,
+  i: Size,
+) {
+  require is_page(first, :likely, 1, pieces, presses)
+  require is_some_page(page, pieces, presses) and i < page.found.size
+  claim first.found.size > 0 and first.found[0].rank == 1
+  claim (page.group is :long_shots)
+    == (score(first.found[0], presses) - score(page.found[i], presses) > 4)
+
+  matches = ranking.search(presses, all_notes(pieces))
+  index = page.found[i].rank - 1
+  a_card_has_its_score(pieces, presses, first.found[0], 0)
+  a_card_has_its_score(pieces, presses, page.found[i], index)
+  prove every other in matches { ranking.score_of(other) <= ranking.score_of(matches[0]) }
+  prove (page.group is :long_shots) == (index >= ranking.count_likely(matches))
+}
+
+proof fn a_card_has_its_score(pieces: [(Text, Piece)], presses: [Step], found: Found, index: Int) {
+  require ranking.search(presses, all_notes(pieces)) returns _
+
+  spec matches = ranking.search(presses, all_notes(pieces))
+
+  require 0 <= index < matches.size and is_result_for(found, matches[index], pieces, presses)
+
+  claim score(found, presses) == ranking.score_of(matches[index])
+}
+
+pub proof fn a_search_that_finds_anything_shows_a_card(
+  pieces: [(Text, Piece)],
+  presses: [Step],
+  page: Results,
+  position: Size,
+) {
+  require position < pieces.size and is_some_page(page, pieces, presses)
+  require ranking.is_close_enough(presses, ranking.contours(notes_of(pieces[position].1)))
+  claim page.found.size > 0
+}
+
+// The heading's pages come first. This is about the one at `at`, and those before it.
+pub proof fn the_heading_counts_its_cards_and_ranks_have_no_gap(
+  pieces: [(Text, Piece)],
+  presses: [Step],
+  pages: [Results],
+  at: Size,
+) {
+  require are_all_pages(pages, pieces, presses) and at < pages[0].page_count
+
+  spec cards_before = pages[..at].sum(page => Int(page.found.size))
+
+  claim every i, found in pages[at].found { found.rank == cards_before + i + 1 }
+  claim if at == pages[0].page_count - 1 {
+    every page in pages[..at + 1] { page.total == cards_before + pages[at].found.size }
+  }
+
+  if at > 0 {
+    the_heading_counts_its_cards_and_ranks_have_no_gap(pieces, presses, pages, at - 1)
+  }
+}
+
+pub proof fn no_presses_have_no_long_shots(
+  pieces: [(Text, Piece)],
+  presses: [Step],
+  page: Results,
+) {
+  require presses.is_empty() and is_some_page(page, pieces, presses)
+  claim page.long_shot_count == 0
+}
+
+// Whatever else is in the catalog, nobody has to open the long shots for a piece that has every
+// press right, or that begins with them but for one slip.
+pub proof fn a_good_match_is_never_a_long_shot(
+  pieces: [(Text, Piece)],
+  presses: [Step],
+  page: Results,
+  i: Size,
+  theme: Size,
+  start: Size,
+) {
+  require is_some_page(page, pieces, presses) and i < page.found.size
+  require theme < page.found[i].entry.themes.size
+
+  spec tune = contour.of(page.found[i].entry.themes[theme].notes)
+
+  require start + presses.size <= tune.size and (start == 0 or presses.size >= 10)
+  require ranking.slips_from(presses, tune, start) <= (if start == 0 { 1 } else { 0 })
+
+  claim page.group is :likely
+
+  no_allowed_match_beats_the_one_shown(pieces, presses, page, i, theme, start)
 }

@@ -72,14 +72,15 @@ pub fn searching_gives_nothing_away(
   edit db: State,
   presses: Text,
   page: Int,
+  group: finder.Group,
   id: Str,
   row: Reservation,
 ) -> ProofOnly<Bool> fails nothing {
   claim result
 
-  before = outcome(() => finder.search(db, presses, page))
+  before = outcome(() => finder.search(db, presses, page, group: group))
   db.put_reservation(id, row)
-  after = outcome(() => finder.search(db, presses, page))
+  after = outcome(() => finder.search(db, presses, page, group: group))
   proof_only(identical(before, after))
 }
 

@@ -104,6 +104,11 @@ const likely_margin = 4
 
 // Given what a search found, says how many come before its long shots.
 pub fn count_likely(matches: [Match]) -> Size {
+  claim min(1, matches.size) <= result <= matches.size
+  claim if is_in_order(matches) {
+    every i, found in matches { (i >= result) == is_long_shot(found, matches) }
+  }
+
   best = matches.first() else return 0
   matches.find_where(found => found.score() < best.score() - likely_margin) else matches.size
 }
@@ -170,7 +175,17 @@ spec fn comes_before(a: Match, b: Match) -> Bool {
   a.position < b.position
 }
 
-spec fn score_of(found: Match) -> Int {
+spec fn is_in_order(matches: [Match]) -> Bool {
+  every i in 0..matches.size {
+    every j in i + 1..matches.size { comes_before(matches[i], matches[j]) }
+  }
+}
+
+spec fn is_long_shot(found: Match, matches: [Match]) -> Bool {
+  any other in matches { score_of(other) - score_of(found) > 4 }
+}
+
+pub spec fn score_of(found: Match) -> Int {
   evidence = found.compared - 4 * found.slips
   if found.start > 0 { evidence - 3 } else { evidence }
 }
