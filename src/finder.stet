@@ -264,6 +264,9 @@ pub proof fn no_allowed_match_beats_the_one_shown(
     (slips_of(found, presses), found.theme, found.start)
       <= (ranking.slips_from(presses, tune, start), theme, start)
   }
+
+  // The card shows the match that was kept as its piece's best.
+  a_card_has_its_score(pieces, presses, found, found.rank - 1)
 }
 
 // `was` lists the piece at `position`, which has another theme in `later`. The other pieces may
@@ -343,6 +346,10 @@ pub proof fn a_piece_is_never_listed_below_a_lower_score(
   claim if later.found[j].verdict is :exact and later.found[j].start == 0 {
     one.found[i].verdict is :exact and one.found[i].start == 0
   }
+
+  // A card's rank says which match it shows, and the matches are in order.
+  a_card_has_its_score(pieces, presses, one.found[i], one.found[i].rank - 1)
+  a_card_has_its_score(pieces, presses, later.found[j], later.found[j].rank - 1)
 }
 
 spec fn score(found: Found, presses: [Step]) -> Int {
@@ -443,7 +450,6 @@ pub proof fn a_long_shot_is_more_than_four_below_the_best(
   a_card_has_its_score(pieces, presses, first.found[0], 0)
   a_card_has_its_score(pieces, presses, page.found[i], index)
   prove every other in matches { ranking.score_of(other) <= ranking.score_of(matches[0]) }
-  prove (page.group is :long_shots) == (index >= ranking.count_likely(matches))
 }
 
 proof fn a_card_has_its_score(pieces: [(Text, Piece)], presses: [Step], found: Found, index: Int) {
