@@ -1,10 +1,11 @@
-import test_tabs { css, open_tab }
+import test_tabs { BrowserTab, css, open_tab, wait }
 import server/scenarios { TestClient }
 import ./account { joined, signed_in }
 import ./main { play }
 import ./pieces { entry, ode, twinkle }
-import ./sample { sample_shop }
+import ./sample { SampleShop, sample_shop }
 import ./counter
+import ./reservations
 
 pub const first_steps = Description {
   name: "First Steps",
@@ -158,5 +159,70 @@ test "the catalog lists each piece's instruments, and adds up its copies"
     _ = shop.seller.send(Server.pieces.add(twinkle))
     expect open_tab("/pieces").texts(css("td")).join("|")
       == "Ode to Joy|Beethoven|Piano, Flute|9|Twinkle|Traditional||0"
+  })
+}
+
+// ## Sales on a bad connection
+
+fn SampleShop.open_stock(self) -> BrowserTab { @seller.open_tab("/pieces/{@piece_id}") }
+fn SampleShop.copies(self, name: Str) -> Int { @stocked(name).details.copies }
+
+fn sell(tab: BrowserTab, name: Str) {
+  for button in ["Change {name}", "Sell one over the counter"] { tab.click(button) }
+}
+
+test "a second sale counts while the first is on its way, but a double click is one sale"
+    with scenarios, test_tabs {
+  set_time_limit(120s)
+  play(() => {
+    (shop, ann) = (sample_shop(), joined("ann"))
+    tab = shop.open_stock()
+    tab.click("Change The Recital Library")
+    tab.double_click("Sell one over the counter")
+    wait(10s)
+    expect shop.copies("The Recital Library") == 3
+
+    tab.set_network(:late_request(3s))
+    sell(tab, "Open Strings")
+    wait(1.5s)
+    sell(tab, "Open Strings")
+    wait(10s)
+    expect shop.copies("Open Strings") == 0
+    expect shop.reserve(ann, "Open Strings") fails e and e.kind is :invalid
+  })
+}
+
+test "three sales count as three, offline or after a lost reply" with scenarios, test_tabs {
+  set_time_limit(120s)
+  is_offline = each(true, false)
+  play(() => {
+    shop = sample_shop()
+    tab = shop.open_stock()
+    tab.set_network(if is_offline { :offline } else { :lost_reply(1) })
+    for _ in 0..3 {
+      sell(tab, "The Recital Library")
+      wait(4s)
+    }
+
+    tab.set_network(:ok)
+    wait(20s)
+    expect shop.copies("The Recital Library") == 1
+  })
+}
+
+test "a sale that has waited can't take a reserved copy, and the seller is told"
+    with scenarios, test_tabs {
+  set_time_limit(120s)
+  play(() => {
+    (shop, ann) = (sample_shop(), joined("ann"))
+    _ = shop.reserve(ann, "Open Strings")
+    tab = shop.open_stock()
+    tab.set_network(:offline)
+    for _ in 0..2 { sell(tab, "Open Strings") }
+    tab.set_network(:ok)
+    wait(20s)
+    expect shop.copies("Open Strings") == 1 and shop.stocked("Open Strings").reserved == 1
+    expect ann.send(Server.reservations.mine()).map(it => it.status) == [:asked]
+    expect tab.has_text(css("body"), "Every copy that's left is reserved.")
   })
 }
