@@ -1,4 +1,4 @@
-import test_tabs { BrowserTab, css, open_tab, wait }
+import test_tabs { BrowserTab, becomes_true, css, open_tab, role, wait }
 import server/scenarios { TestClient }
 import ./account { joined, signed_in }
 import ./main { play }
@@ -224,5 +224,78 @@ test "a sale that has waited can't take a reserved copy, and the seller is told"
     expect shop.copies("Open Strings") == 1 and shop.stocked("Open Strings").reserved == 1
     expect ann.send(Server.reservations.mine()).map(it => it.status) == [:asked]
     expect tab.has_text(css("body"), "Every copy that's left is reserved.")
+  })
+}
+
+// `:lost_replies` and `:lost_requests` lose every sale's, so the page can't learn what became of
+// it.
+type Connection = quick | slow | offline | lost_reply | lost_replies | lost_requests
+type Interruption = nothing | seconds | minutes | visit_catalog | reload
+
+// A sale, and what happens before the next.
+data Turn { connection: Connection, is_first_edition: Bool, then: Interruption }
+type Turns = List<Turn> where 2 <= it.size <= 5
+
+fn Turn.play(self, shop: SampleShop, tab: BrowserTab, name: Str) {
+  match @connection {
+    :quick => tab.set_network(:ok)
+    :slow => tab.set_network(:late_request(3s), optional: true)
+    :offline => tab.set_network(:offline, optional: true)
+    :lost_reply => tab.set_network(:lost_reply(1), optional: true)
+    :lost_replies => tab.set_network(:lost_reply(1_000), optional: true)
+    :lost_requests => tab.set_network(:lost_request(1_000), optional: true)
+  }
+
+  // This uses the keyboard, since a message may be over the row.
+  for button in ["Change {name}", "Sell one over the counter"] { tab.press_in(button, "enter") }
+  wait(1s)
+  match @then {
+    :nothing => {}
+    :seconds => wait(4s)
+    :minutes => wait(2m)
+    :visit_catalog => {
+      tab.click("Catalog")
+      tab.set_network(:ok)
+      expect becomes_true(1m, () => tab.is_visible("Add a piece"))
+      tab.click("Ode to Joy")
+    }
+    :reload => {
+      tab.reload()
+      tab.set_network(:ok)
+      expect becomes_true(1m, () => tab.is_visible("Change {name}"))
+    }
+  }
+}
+
+test "every sale is counted once, or the seller is told that it wasn't or may not have been" (
+  turns: Turns,
+) with scenarios, test_tabs {
+  set_time_limit(10m)
+  play(() => {
+    shop = sample_shop()
+    (tab, names) = (shop.open_stock(), ["Open Strings", "The Recital Library"])
+    at_first = names.map(name => shop.copies(name))
+    for turn in turns {
+      turn.play(shop, tab, names[if turn.is_first_edition { 0 } else { 1 }])
+    }
+
+    tab.set_network(:ok)
+    wait(1m)
+
+    for i, name in names {
+      entered = turns.count(turn => turn.is_first_edition == (i == 0))
+      counted = at_first[i] - shop.copies(name)
+      told = tab.texts(role(:alert)).filter(text => text.contains(name))
+      refused = told.count(text => text.contains("wasn't counted"))
+      in_doubt = told.count(text => text.contains("may not have been counted"))
+      expect counted + refused <= entered <= counted + refused + in_doubt
+
+      // Doubt needs a cause, or a page that doubted every sale would pass.
+      if turns.all(
+        it => it.connection is not :lost_replies | :lost_requests and it.then is not :reload
+      ) {
+        expect in_doubt == 0
+      }
+    }
   })
 }
