@@ -25,6 +25,7 @@ Each says what the app does until the owner decides otherwise.
 
 ### Stock and reservations
 - Two customers can never both reserve the last copy of an edition. The shop never promises more copies than it has.
+- Every sale that a seller enters is counted exactly once, or she's told that it wasn't. If the page can't find out, she's told to check.
 - A copy that's reserved for me can't be sold to someone else, counted away or removed from the catalog.
 - An edition's instrument and level never change while a copy of it is reserved.
 - Editions and reservations belong to the whole piece, and changing its themes never touches them.
@@ -62,6 +63,9 @@ Each says what the app does until the owner decides otherwise.
 - A copy counts as reserved as soon as it's asked for. A seller may mark it collected without first marking it ready.
 - A reservation is made under the piece's title at that moment, even if the customer's screen was behind.
 - A reservation never expires by itself. Fourteen days after it's set aside the counter marks it overdue, and the seller decides.
+- Each choice of “Sell one over the counter” from a freshly opened menu is one sale, and so is a double click. Sales are sent in turn, and in an outage each is tried for 30 seconds.
+- A sale that's refused or can't be sent is named at the top of every screen, with the reason, until the seller dismisses it. It isn't sent again.
+- A sale “may not have been counted” if the server can't say what became of it, or if it was waiting when the seller reloaded, closed the tab or signed out. She's told that in the same browser, when she's next signed in. Her other tabs say it too while a sale is on its way.
 - Prices are in US dollars, and customers pay in the shop.
 - An edit that changes a reserved edition's instrument or level is refused whole, and the seller is told to hand over or put back the copies first. Its name, price and count may still change, as may its piece's title, composer and themes.
 - A reservation whose edition was rewritten under an earlier release stays open, and can be ended as usual.

@@ -1,6 +1,6 @@
 import test_tabs { BrowserTab, becomes_true, css, open_tab, role, wait }
 import server/scenarios { TestClient }
-import ./account { joined, signed_in }
+import ./account { joined, sign_in_by_form, signed_in }
 import ./main { play }
 import ./pieces { entry, ode, twinkle }
 import ./sample { SampleShop, sample_shop }
@@ -171,6 +171,8 @@ fn sell(tab: BrowserTab, name: Str) {
   for button in ["Change {name}", "Sell one over the counter"] { tab.click(button) }
 }
 
+fn uncounted(tab: BrowserTab) -> List<Text> { tab.texts(css(".uncounted p")) }
+
 test "a second sale counts while the first is on its way, but a double click is one sale"
     with scenarios, test_tabs {
   set_time_limit(120s)
@@ -223,7 +225,63 @@ test "a sale that has waited can't take a reserved copy, and the seller is told"
     wait(20s)
     expect shop.copies("Open Strings") == 1 and shop.stocked("Open Strings").reserved == 1
     expect ann.send(Server.reservations.mine()).map(it => it.status) == [:asked]
-    expect tab.has_text(css("body"), "Every copy that's left is reserved.")
+    expect uncounted(tab)
+      == ["A sale of Open Strings (Ode to Joy) wasn't counted. Every copy that's left is reserved."]
+  })
+}
+
+test "each sale that an outage outlasts is named until it's dismissed, even if storage is full"
+    with scenarios, test_tabs {
+  set_time_limit(120s)
+  is_storage_full = each(false, true)
+  play(() => {
+    shop = sample_shop()
+    tab = shop.open_stock()
+    tab.set_storage_full(is_storage_full)
+    tab.set_network(:offline)
+    for name in ["Open Strings", "Open Strings", "Parlor Favorites"] { sell(tab, name) }
+    expect uncounted(tab).is_empty()
+    wait(2m)
+    tab.set_network(:ok)
+    sell(tab, "Open Strings")
+    wait(1m)
+    expect shop.copies("Open Strings") == 1 and shop.copies("Parlor Favorites") == 1
+
+    why = "(Ode to Joy) wasn't counted. The server can't be reached. Please try again."
+    (strings, parlor) = ("A sale of Open Strings {why}", "A sale of Parlor Favorites {why}")
+    expect uncounted(tab) == [strings, strings, parlor]
+    tab.click("Dismiss the sale of Parlor Favorites")
+    expect uncounted(tab) == [strings, strings]
+  })
+}
+
+test "sales that were waiting when the seller left are named at her next visit, and only to her"
+    with scenarios, test_tabs {
+  set_time_limit(120s)
+  signs_out = each(false, true)
+  play(() => {
+    shop = sample_shop()
+    var tab = shop.open_stock()
+    tab.set_network(:offline)
+    for name in ["Open Strings", "Parlor Favorites"] { sell(tab, name) }
+    if signs_out {
+      for button in ["Account menu", "Sign out"] { tab.click(button) }
+      wait(1m)
+      tab.set_network(:ok)
+      wait(10s)
+      expect uncounted(tab).is_empty()
+      tab.click("Sign in or join")
+      sign_in_by_form(tab, "admin", "a-password")
+    } else {
+      tab.set_network(:lost_request(1_000), optional: true)
+      tab.close()
+      tab = shop.seller.open_tab("/")
+    }
+
+    expect uncounted(tab).size == 2
+    for name in ["Open Strings", "Parlor Favorites"] {
+      expect tab.is_visible("Dismiss the sale of {name}")
+    }
   })
 }
 

@@ -9,6 +9,7 @@ import widgets/toasts
 import ../../src/account { Me }
 import ../../src/counter
 import ./header_keys
+import ./sales { UncountedSales }
 import ./sign_in { SignInAgain, SignInDialog }
 
 // Goes around every screen.
@@ -44,7 +45,7 @@ pub view Layout(children: view()) {
         }
       </div>
     </header>
-    <main class="flow"><drafts.UnsavedDrafts/>children()</main>
+    <main class="flow"><UncountedSales/><drafts.UnsavedDrafts/>children()</main>
   </div>
   <SignInDialog/>
   <dialog.ConfirmDialog/>

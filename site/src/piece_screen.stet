@@ -36,7 +36,7 @@ view PieceScreen(id: Text) at "/pieces/{id}" in Layout {
     } else {
       <p class="muted">"A piece can have up to {max_later_themes} themes besides its opening."</p>
     }
-    <StockTable piece_id={id}/>
+    <StockTable piece_id={id} title={@entry.title}/>
   } else {
     <section>
       <h2>"Editions for you"</h2>

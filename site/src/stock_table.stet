@@ -4,12 +4,12 @@ import icons { Icon }
 import extra/data_table
 import widgets/dialog
 import widgets/menus
-import widgets/toasts
 import ../../src/stock { Stocked }
 import ./edition_forms { EditEditionDialog, NewEditionDialog }
 import ./edition_parts { LevelMeter, price_text }
+import ./sales
 
-pub view StockTable(piece_id: Str) {
+pub view StockTable(piece_id: Str, title: Str) {
   var is_adding = false
   var editing_id: Text? = none
   live rows = Server.stock.of_piece(piece_id)
@@ -42,7 +42,7 @@ pub view StockTable(piece_id: Str) {
           "details.description.instrument" => "{description.instrument.label}"
           "details.description.level" => <LevelMeter level={description.level}/>
           "details.description.price" => "{price_text(description.price)}"
-          "actions" => <RowMenu row={row} on.edit={@editing_id = row.id}/>
+          "actions" => <RowMenu row={row} title={title} on.edit={@editing_id = row.id}/>
           else => "{@table.cell_text(row, field)}"
         }
       }
@@ -56,16 +56,9 @@ pub view StockTable(piece_id: Str) {
   }
 }
 
-view RowMenu(row: Stocked, on.edit) {
+view RowMenu(row: Stocked, title: Str, on.edit) {
   live name = row.details.description.name
   live decision = calls.deciding_on(row)
-
-  action sell_one() {
-    skip if running
-
-    await Server.stock.sell_one(row.id)
-    toasts.show("Sold one copy of {@name}.", kind: :success)
-  }
 
   action remove() {
     skip if running
@@ -78,7 +71,7 @@ view RowMenu(row: Stocked, on.edit) {
   <menus.Menu aria-label="Change {@name}" class="ghost icon">
     view label() { <Icon name={icons.ellipsis}/> }
     <menus.MenuItem on.click={on.edit()}>"Edit or restock"</menus.MenuItem>
-    <menus.MenuItem on.click={sell_one()}>"Sell one over the counter"</menus.MenuItem>
+    <menus.MenuItem on.click={sales.sell_one(row.id, @name, title)}>"Sell one over the counter"</menus.MenuItem>
     <menus.MenuItem on.click={remove()}>"Remove edition"</menus.MenuItem>
   </menus.Menu>
 }
