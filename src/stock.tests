@@ -285,29 +285,25 @@ test "sales that were waiting when the seller left are named at her next visit, 
   })
 }
 
-// `:lost_replies` and `:lost_requests` lose every sale's, so the page can't learn what became of
-// it.
+// `:lost_replies` and `:lost_requests` lose every try, so the page can't learn what became of a
+// sale.
 type Connection = quick | slow | offline | lost_reply | lost_replies | lost_requests
 type Interruption = nothing | seconds | minutes | visit_catalog | reload
 
-// A sale, and what happens before the next.
-data Turn { connection: Connection, is_first_edition: Bool, then: Interruption }
-type Turns = List<Turn> where 2 <= it.size <= 5
-
-fn Turn.play(self, shop: SampleShop, tab: BrowserTab, name: Str) {
-  match @connection {
+fn Connection.begin(self, tab: BrowserTab) {
+  match self {
     :quick => tab.set_network(:ok)
-    :slow => tab.set_network(:late_request(3s), optional: true)
-    :offline => tab.set_network(:offline, optional: true)
-    :lost_reply => tab.set_network(:lost_reply(1), optional: true)
-    :lost_replies => tab.set_network(:lost_reply(1_000), optional: true)
-    :lost_requests => tab.set_network(:lost_request(1_000), optional: true)
+    :slow => tab.set_network(:late_request(3s))
+    :offline => tab.set_network(:offline)
+    :lost_reply => tab.set_network(:lost_reply(1))
+    :lost_replies => tab.set_network(:lost_reply(1_000))
+    :lost_requests => tab.set_network(:lost_request(1_000))
   }
+}
 
-  // This uses the keyboard, since a message may be over the row.
-  for button in ["Change {name}", "Sell one over the counter"] { tab.press_in(button, "enter") }
-  wait(1s)
-  match @then {
+// Each ends on the piece's screen.
+fn Interruption.play(self, tab: BrowserTab) {
+  match self {
     :nothing => {}
     :seconds => wait(4s)
     :minutes => wait(2m)
@@ -320,40 +316,47 @@ fn Turn.play(self, shop: SampleShop, tab: BrowserTab, name: Str) {
     :reload => {
       tab.reload()
       tab.set_network(:ok)
-      expect becomes_true(1m, () => tab.is_visible("Change {name}"))
+      expect becomes_true(1m, () => tab.is_visible("Change Open Strings"))
     }
   }
 }
 
-test "every sale is counted once, or the seller is told that it wasn't or may not have been" (
-  turns: Turns,
-) with scenarios, test_tabs {
+// A message may be over the row, where a click would miss it.
+fn sell_by_keys(tab: BrowserTab, name: Str) {
+  for button in ["Change {name}", "Sell one over the counter"] { tab.press_in(button, "enter") }
+  wait(1s)
+}
+
+test "every sale is counted once, or the seller is told that it wasn't or may not have been"
+    with scenarios, test_tabs {
   set_time_limit(10m)
+  (connection, interruption) = (each(Connection.all), each(Interruption.all))
   play(() => {
-    shop = sample_shop()
-    (tab, names) = (shop.open_stock(), ["Open Strings", "The Recital Library"])
-    at_first = names.map(name => shop.copies(name))
-    for turn in turns {
-      turn.play(shop, tab, names[if turn.is_first_edition { 0 } else { 1 }])
-    }
-
+    (shop, plenty, scarce) = (sample_shop(), "The Recital Library", "Parlor Favorites")
+    tab = shop.open_stock()
+    connection.begin(tab)
+    for name in [plenty, scarce, plenty] { sell_by_keys(tab, name) }
+    interruption.play(tab)
+    sell_by_keys(tab, scarce)
     tab.set_network(:ok)
-    wait(1m)
+    wait(30s)
 
-    for i, name in names {
-      entered = turns.count(turn => turn.is_first_edition == (i == 0))
-      counted = at_first[i] - shop.copies(name)
+    for (name, at_first) in [(plenty, 4), (scarce, 1)] {
+      counted = at_first - shop.copies(name)
       told = tab.texts(role(:alert)).filter(text => text.contains(name))
       refused = told.count(text => text.contains("wasn't counted"))
       in_doubt = told.count(text => text.contains("may not have been counted"))
-      expect counted + refused <= entered <= counted + refused + in_doubt
+      expect counted + refused <= 2 <= counted + refused + in_doubt
 
       // Doubt needs a cause, or a page that doubted every sale would pass.
-      if turns.all(
-        it => it.connection is not :lost_replies | :lost_requests and it.then is not :reload
-      ) {
-        expect in_doubt == 0
-      }
+      expect in_doubt == 0
+        or connection is :lost_replies | :lost_requests
+        or interruption is :reload
     }
+
+    // A new sale isn't taken for another try at one that's in doubt.
+    left = shop.copies(plenty)
+    sell_by_keys(tab, plenty)
+    expect shop.copies(plenty) == left - 1
   })
 }
