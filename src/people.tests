@@ -1,6 +1,6 @@
 import tasks
-import test_tabs { css, open_tab }
-import server/scenarios { TestClient, anonymous, checkpoint }
+import test_tabs { BrowserTab, css, open_tab }
+import server/scenarios { TestClient, anonymous, checkpoint, kill, start }
 import ./account { joined, mailed_code, signed_in }
 import ./main { play }
 import ./people
@@ -134,5 +134,72 @@ test "a customer who reserves just as they're disabled is left with no copy" wit
     }))
 
     expect counts(shop) == (1, 0, 1)
+  })
+}
+
+// ## Invitations, when an admin is disabled or demoted
+
+// Returns the code in their link.
+fn invitation(sender: TestClient, name: Str, role: Role) -> Text {
+  since = checkpoint()
+  sender.send(Server.people.invite(name, "{name}@example.com", role))
+  mailed_code(name, since)
+}
+
+fn accept(code: Str) {
+  anonymous().send(Server.reset.set_password(code, "a-password"))
+}
+
+fn everyone(staff: TestClient) -> List<Text> {
+  staff.send(Server.people.list()).map(it => "{it.name}: {it.role.name}")
+}
+
+test "disabling or demoting an admin ends every invitation to be a seller or an admin"
+    with scenarios, test_tabs {
+  set_time_limit(120s)
+  button = each("Disable", "seller", "customer")
+  play(() => {
+    (admin, (eve, eve_id)) = (signed_in("admin"), invited("eve", :admin))
+    (eve2, dee) = (invitation(eve, "eve2", :admin), invitation(eve, "dee", :customer))
+    _ = eve.send(Server.people.set_role(id_of(eve, "dee"), :admin))
+    (cy, sue) = (invitation(eve, "cy", :customer), invitation(admin, "sue", :seller))
+
+    office = admin.open_tab("/people")
+    if button == "Disable" {
+      for name in ["Disable eve@example.com", "Disable"] { office.click(name) }
+    } else {
+      office.click("Make eve@example.com {button}")
+    }
+
+    for code in [eve2, dee, sue] { expect accept(code) fails e and e.kind is :forbidden }
+    expect office.count(css(".list li")) == 3
+
+    kill()
+    start([])
+    _ = admin.send(Server.people.set_disabled(eve_id, false))
+    for code in [eve2, dee, sue] { expect accept(code) fails e and e.kind is :forbidden }
+    accept(cy)
+    accept(invitation(admin, "sue", :seller))
+    eve_role = if button == "Disable" { "admin" } else { button }
+    expect everyone(admin) == ["Admin: admin", "eve: {eve_role}", "cy: customer", "sue: seller"]
+  })
+}
+
+test "no invitation ends for a refused change, or for a change to anyone but an accepted admin"
+    with scenarios {
+  play(() => {
+    (admin, (_, ann_id)) = (signed_in("admin"), invited("ann"))
+    ((_, bo_id), (cy, _)) = (invited("bo", :seller), invited("cy", :seller))
+    (sue, al) = (invitation(admin, "sue", :seller), invitation(admin, "al", :admin))
+    for id in [ann_id, bo_id] { _ = admin.send(Server.people.set_disabled(id, true)) }
+    _ = admin.send(Server.people.set_role(id_of(admin, "al"), :seller))
+    for caller in [cy, copy admin] {
+      id = id_of(admin, "admin")
+      expect caller.send(Server.people.set_disabled(id, true)) fails e and e.kind is :forbidden
+      expect caller.send(Server.people.set_role(id, :seller)) fails e and e.kind is :forbidden
+    }
+
+    for code in [sue, al] { accept(code) }
+    expect everyone(signed_in("sue"))[4..] == ["sue: seller", "al: seller"]
   })
 }
