@@ -20,6 +20,10 @@ import ./state { database }
 // An account that was disabled in any other way would keep its copies.
 claim never uses members.disable except [people.set_disabled]
 
+// An admin who was demoted or removed in any other way could come back by an invitation.
+claim never uses members.set_role except [people.set_role, people.Invitation.save]
+claim never uses members.remove_account except [members.withdraw_invitation]
+
 fn main() {
   system.private_file_modes()  // so that this machine's other users can't read what it saves
   host = settings.host("HOST") else "127.0.0.1"

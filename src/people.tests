@@ -203,3 +203,112 @@ test "no invitation ends for a refused change, or for a change to anyone but an 
     expect everyone(signed_in("sue"))[4..] == ["sue: seller", "al: seller"]
   })
 }
+
+// ### Against a plain model of the accounts
+
+// Eve starts as an admin who has accepted, and Al and Sue start with invitations.
+type Guest = eve | al | sue | cy
+
+type Change = invite(Role) | accept | withdraw | set_role(Role) | disable | enable | restart
+
+data Step { guest: Guest, change: Change, is_by_eve: Bool }
+type Steps = List<Step> where it.size <= 10
+
+// `link` is the code that should work, if any.
+data Account { guest: Guest, role: Role, link: Text?, is_invited: Bool, is_disabled: Bool = false }
+data Roster { accounts: List<Account> = [], codes: List<Text> = [] }
+
+fn Roster.find(self, guest: Guest) -> Account? { @accounts.first_where(it => it.guest == guest) }
+
+fn Roster.invite(edit self, sender: TestClient, guest: Guest, role: Role) {
+  code = invitation(sender, guest.name, role)
+  @codes.push(code)
+  @accounts.retain(it => it.guest != guest)
+  @accounts.push(Account { guest, role, link: code, is_invited: true })
+}
+
+// Takes the step in both. Who may do what is tested above, so a refusal just has to change nothing.
+fn Roster.act(edit self, admin: TestClient, caller: TestClient, step: Step) {
+  if step.change is :invite(role) { return @invite(caller, step.guest, role) }
+  if step.change is :restart {
+    kill()
+    return start([])
+  }
+
+  was = @find(step.guest) else return
+  id = id_of(admin, step.guest.name)
+  var now: Account? = copy was
+  match step.change {
+    :accept => {
+      accept(was.link else return)
+      now = Account { ..was, link: none, is_invited: false }
+    }
+    :withdraw => {
+      caller.send(Server.people.withdraw(id))
+      now = none
+    }
+    :set_role(role) => {
+      _ = caller.send(Server.people.set_role(id, role))
+      now = Account { ..was, role }
+    }
+    :disable => {
+      _ = caller.send(Server.people.set_disabled(id, true))
+      now = Account { ..was, link: none, is_disabled: true }
+    }
+    :enable => {
+      _ = caller.send(Server.people.set_disabled(id, false))
+      now = Account { ..was, is_disabled: false }
+    }
+    :invite(_) | :restart => {}
+  }
+
+  @accounts.retain(it => it.guest != step.guest)
+  account = now else return
+  @accounts.push(account)
+  has_lost_power = account.role is not :admin or (account.is_disabled and not was.is_disabled)
+  if was.role is :admin and not was.is_invited and has_lost_power {
+    @accounts.retain(it => not it.is_invited or it.role is :customer)
+  }
+}
+
+fn Roster.compare(self, admin: TestClient) {
+  listed = admin.send(Server.people.list())[1..].sorted_by(it => it.name)
+  expect listed.map(it => (it.name, it.role, it.is_invited, it.is_disabled))
+    == @accounts
+      .sorted_by(it => it.guest.name)
+      .map(it => (Text(it.guest.name), it.role, it.is_invited, it.is_disabled))
+}
+
+test "invitations to the staff end just when an admin who has accepted is disabled or demoted" (
+  steps: Steps,
+) with scenarios {
+  set_time_limit(5m)
+  play(() => {
+    (admin, (eve, _)) = (signed_in("admin"), invited("eve", :admin))
+    var roster = Roster {
+      accounts: [Account { guest: :eve, role: :admin, link: none, is_invited: false }],
+    }
+
+    roster.invite(eve, :al, :admin)
+    roster.invite(admin, :sue, :seller)
+    for step in steps + [Step { guest: :eve, change: :disable, is_by_eve: false }] {
+      roster.act(admin, if step.is_by_eve { eve } else { admin }, step) catch e {
+        // The first admin is refused only an address that's taken, or an invitation that's used.
+        was = roster.find(step.guest)
+        expect (step.is_by_eve and step.change is not :accept)
+          or (step.change is :invite(_) and was?.is_disabled == true)
+          or (step.change is :invite(_) | :withdraw and was?.is_invited == false)
+        expect e.kind is :forbidden | :signed_out | :invalid
+      }
+
+      roster.compare(admin)
+    }
+
+    // No other link that was ever sent lets anyone in.
+    for code in roster.codes {
+      has_worked =
+        anonymous().post_call(Server.reset.set_password(code, "a-password")).status() == 200
+      expect has_worked == roster.accounts.any(it => it.link == code)
+    }
+  })
+}
