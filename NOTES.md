@@ -11,6 +11,7 @@ Each says what the app does until the owner decides otherwise.
 - A **customer** is anyone who has joined. They can also reserve a copy, and see and cancel their own reservations.
 - A **seller** can also change pieces, themes, editions and stock, see every reservation, and mark one ready, collected or put back.
 - An **admin** is a seller who also gives out roles.
+- Once an admin who has accepted is disabled or demoted, no earlier invitation can make anyone a seller or an admin.
 
 ### Finding a tune
 - The key of a theme never affects any rank, even if each theme is moved to a different key.
@@ -69,6 +70,10 @@ Each says what the app does until the owner decides otherwise.
 - Prices are in US dollars, and customers pay in the shop.
 - An edit that changes a reserved edition's instrument or level is refused whole, and the seller is told to hand over or put back the copies first. Its name, price and count may still change, as may its piece's title, composer and themes.
 - A reservation whose edition was rewritten under an earlier release stays open, and can be ended as usual.
+- Disabling or demoting an admin who has accepted ends every unaccepted invitation to be a seller or an admin, in the same step, whoever sent it. That includes one that has expired or is disabled. People no longer lists them, their addresses can be invited again, and enabling her doesn't restore them.
+- Invitations to be a customer stay, and so do accounts that were already accepted. An admin who later gives such an invitee a role has made a new decision, so their link still works.
+- No invitation ends for a refused change, or for a change to a seller, a customer or an admin who hasn't accepted. Demoting a disabled admin ends them, but disabling her a second time doesn't.
+- Whoever made the change is told how many invitations ended. People names them, with their addresses and roles, until he dismisses that list or reloads the page.
 - Disable asks first, and says that the person's reservations will be put back. An account that an earlier release disabled keeps its copies until a seller acts.
 - The counter lists every open reservation, and the last 500 that ended.
 - Under both Open and Past, the counter's search finds a row by its customer, piece, edition, instrument and level, and by its status in the words that the row shows. So an overdue copy is found by “Overdue”, and not by “Set aside”.

@@ -101,7 +101,7 @@ fn Model.act(edit self, shop: Shop, edit clients: [TestClient], action: Action) 
     :disable_and_enable(person) => {
       id = id_of(shop.seller, person.name)
       for is_disabled in [true, false] {
-        shop.seller.send(Server.people.set_disabled(id, is_disabled))
+        _ = shop.seller.send(Server.people.set_disabled(id, is_disabled))
       }
 
       clients[Int(person)] = signed_in(person.name)

@@ -69,15 +69,29 @@ Invitation is backend.Change {
   }
 }
 
-// Removes someone who hasn't accepted, which ends their link and frees their address.
 export mutation withdraw(staff: Staff, edit db: State, edit tx: Tx, id: Text) {
+  end_invitation(staff, edit db, edit tx, id)
+}
+
+// Removes someone who hasn't accepted, which ends their link and frees their address.
+fn end_invitation(staff: Staff, edit db: State, edit tx: Tx, id: Str) {
   members.withdraw_invitation(edit tx, id, members.as_staff(staff), database)
   db.names.remove(id)
 }
 
-export mutation set_role(staff: Staff, edit _db: State, edit tx: Tx, id: Text, role: Role) {
+pub data EndedInvitation { name: Text, email: Text, role: Role }
+
+export mutation set_role(
+  staff: Staff,
+  edit db: State,
+  edit tx: Tx,
+  id: Text,
+  role: Role,
+) -> List<EndedInvitation> {
   roles.check_at_least(staff.role, :admin)
+  demotes_admin = role is not :admin and is_accepted_admin(tx, id)
   members.set_role(edit tx, id, role.rank(), members.as_staff(staff), database)
+  if demotes_admin { end_staff_invitations(staff, edit db, edit tx) } else { [] }
 }
 
 // For someone who has left. They're signed out and can't sign in, and their copies are put back.
@@ -87,14 +101,34 @@ export mutation set_disabled(
   edit tx: Tx,
   id: Text,
   is_disabled: Bool,
-) {
+) -> List<EndedInvitation> {
   claim if succeeds and is_disabled { reservations.has_put_back_all(old db, db, id, tx.now) }
   claim if not is_disabled { identical(db, old db) }
 
-  if is_disabled {
-    members.disable(edit tx, id, members.as_staff(staff), database)
-    reservations.put_back_all(edit db, staff, id, tx.now)
-  } else {
+  if not is_disabled {
     members.enable(edit tx, id, members.as_staff(staff), database)
+    return []
   }
+
+  disables_admin = is_accepted_admin(tx, id) and tx.members.get(id)?.disabled == false
+  members.disable(edit tx, id, members.as_staff(staff), database)
+  reservations.put_back_all(edit db, staff, id, tx.now)
+  if disables_admin { end_staff_invitations(staff, edit db, edit tx) } else { [] }
+}
+
+fn is_accepted_admin(tx: Tx, id: Str) -> Bool {
+  tx.members.get(id) is some(member) and member.role >= Role.admin.rank() and not member.invited
+}
+
+// It doesn't matter who sent one, since any admin can give an invitee a higher role.
+fn end_staff_invitations(staff: Staff, edit db: State, edit tx: Tx) -> List<EndedInvitation> {
+  var ended = List<EndedInvitation>()
+  for member in tx.members.list().items {
+    role = roles.with_rank(member.role)
+    if not member.invited or role is :customer { continue }
+    ended.push(EndedInvitation { name: account.name_of(db, member.id), email: member.name, role })
+    end_invitation(staff, edit db, edit tx, member.id)
+  }
+
+  ended
 }

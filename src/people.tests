@@ -1,5 +1,5 @@
 import tasks
-import test_tabs { BrowserTab, css, open_tab }
+import test_tabs { becomes_true, css, open_tab }
 import server/scenarios { TestClient, anonymous, checkpoint, kill, start }
 import ./account { joined, mailed_code, signed_in }
 import ./main { play }
@@ -59,7 +59,7 @@ test "staff can't give a role, or change their equals or an admin" with scenario
 test "an admin can disable another, even the first, but not themselves" with scenarios {
   play(() => {
     ((ann, ann_id), first) = (invited("ann", :admin), signed_in("admin"))
-    ann.send(Server.people.set_disabled(id_of(ann, "admin"), true))
+    _ = ann.send(Server.people.set_disabled(id_of(ann, "admin"), true))
     expect first.send(Server.people.list()) fails e and e.kind is :signed_out
     expect ann.send(Server.people.set_disabled(ann_id, true)) fails e and e.kind is :forbidden
   })
@@ -127,7 +127,7 @@ test "a customer who reserves just as they're disabled is left with no copy" wit
     disabling = Server.people.set_disabled(id_of(shop.seller, "ann"), true)
     _ = simulate(only: [], () => tasks.map_index(2, i => {
       if i == 0 {
-        shop.seller.send(disabling)
+        _ = shop.seller.send(disabling)
       } else {
         _ = ann.post_call(reserving(shop.edition_id))
       }
@@ -171,13 +171,22 @@ test "disabling or demoting an admin ends every invitation to be a seller or an 
       office.click("Make eve@example.com {button}")
     }
 
-    for code in [eve2, dee, sue] { expect accept(code) fails e and e.kind is :forbidden }
-    expect office.count(css(".list li")) == 3
+    for code in [eve2, dee, sue] { expect accept(code) fails e and e.code == "bad-link" }
+    expect office.count(css(".list li")) == 3 and office.is_focused(css(".ended"))
+    expect office.is_visible("3 invitations have ended. See People for which.")
+    expect office.texts(css(".ended p")) == [
+      "eve2 (eve2@example.com), as admin",
+      "dee (dee@example.com), as admin",
+      "sue (sue@example.com), as seller",
+    ]
+
+    office.click("Dismiss this list")
+    expect office.count(css(".ended")) == 0
 
     kill()
     start([])
     _ = admin.send(Server.people.set_disabled(eve_id, false))
-    for code in [eve2, dee, sue] { expect accept(code) fails e and e.kind is :forbidden }
+    for code in [eve2, dee, sue] { expect accept(code) fails e and e.code == "bad-link" }
     accept(cy)
     accept(invitation(admin, "sue", :seller))
     eve_role = if button == "Disable" { "admin" } else { button }
@@ -201,6 +210,63 @@ test "no invitation ends for a refused change, or for a change to anyone but an 
 
     for code in [sue, al] { accept(code) }
     expect everyone(signed_in("sue"))[4..] == ["sue: seller", "al: seller"]
+  })
+}
+
+test "an admin is told which invitations ended, even if the reply is lost and he moves on"
+    with scenarios, test_tabs {
+  set_time_limit(120s)
+  play(() => {
+    (admin, (eve, _)) = (signed_in("admin"), invited("eve", :admin))
+    _ = invitation(eve, "eve2", :admin)
+    office = admin.open_tab("/people")
+    office.set_network(:lost_reply(1))
+    for button in ["Make eve@example.com seller", "Find a tune"] { office.click(button) }
+    expect becomes_true(10s, () => office.is_visible("How does it go?"))
+    expect office.is_visible("1 invitation has ended. See People for which.")
+    for button in ["Account menu", "People"] { office.click(button) }
+    expect office.texts(css(".ended p")) == ["eve2 (eve2@example.com), as admin"]
+  })
+}
+
+test "an admin who invites just as she's removed leaves no invitation" with scenarios {
+  set_time_limit(120s)
+  is_demoted = each(false, true)
+  play(() => {
+    (admin, (eve, id)) = (signed_in("admin"), invited("eve", :admin))
+    removing = if is_demoted {
+      Server.people.set_role(id, :seller)
+    } else {
+      Server.people.set_disabled(id, true)
+    }
+
+    _ = simulate(only: [], () => tasks.map_index(2, i => {
+      if i == 0 {
+        _ = admin.send(removing)
+      } else {
+        _ = eve.post_call(Server.people.invite("eve2", "eve2@example.com", :admin))
+      }
+    }))
+
+    expect admin.send(Server.people.list()).map(it => it.name) == ["Admin", "eve"]
+  })
+}
+
+test "an invitation that's accepted just as an admin is disabled either works or has ended"
+    with scenarios {
+  set_time_limit(120s)
+  play(() => {
+    (admin, (eve, id)) = (signed_in("admin"), invited("eve", :admin))
+    accepting = Server.reset.set_password(invitation(eve, "sue", :seller), "a-password")
+    wins = simulate(only: [], () => tasks.map_index(2, i => {
+      if i == 0 {
+        not admin.send(Server.people.set_disabled(id, true)).is_empty()
+      } else {
+        anonymous().post_call(accepting).status() == 200
+      }
+    }))
+
+    expect wins[0] != wins[1] and everyone(admin).has("sue: seller") == wins[1]
   })
 }
 
@@ -237,7 +303,7 @@ fn Roster.act(edit self, admin: TestClient, caller: TestClient, step: Step) {
 
   was = @find(step.guest) else return
   id = id_of(admin, step.guest.name)
-  var now: Account? = copy was
+  var now: Account? = copy was, told = List<EndedInvitation>()
   match step.change {
     :accept => {
       accept(was.link else return)
@@ -248,15 +314,15 @@ fn Roster.act(edit self, admin: TestClient, caller: TestClient, step: Step) {
       now = none
     }
     :set_role(role) => {
-      _ = caller.send(Server.people.set_role(id, role))
+      told = caller.send(Server.people.set_role(id, role))
       now = Account { ..was, role }
     }
     :disable => {
-      _ = caller.send(Server.people.set_disabled(id, true))
+      told = caller.send(Server.people.set_disabled(id, true))
       now = Account { ..was, link: none, is_disabled: true }
     }
     :enable => {
-      _ = caller.send(Server.people.set_disabled(id, false))
+      told = caller.send(Server.people.set_disabled(id, false))
       now = Account { ..was, is_disabled: false }
     }
     :invite(_) | :restart => {}
@@ -266,9 +332,11 @@ fn Roster.act(edit self, admin: TestClient, caller: TestClient, step: Step) {
   account = now else return
   @accounts.push(account)
   has_lost_power = account.role is not :admin or (account.is_disabled and not was.is_disabled)
-  if was.role is :admin and not was.is_invited and has_lost_power {
-    @accounts.retain(it => not it.is_invited or it.role is :customer)
-  }
+  ends_them = was.role is :admin and not was.is_invited and has_lost_power
+  ended = @accounts.filter(it => ends_them and it.is_invited and it.role is not :customer)
+  @accounts.retain(it => not ended.has(it))
+  expect told.map(it => "{it.email} {it.role.name}").sorted()
+    == ended.map(it => "{it.guest.name}@example.com {it.role.name}").sorted()
 }
 
 fn Roster.compare(self, admin: TestClient) {

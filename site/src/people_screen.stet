@@ -1,9 +1,13 @@
 // The staff's list of accounts. For anyone else the query is refused, and they get the error page.
 import widgets/dialog
+import widgets/toasts
 import ../../src/account
-import ../../src/people { Person }
+import ../../src/people { EndedInvitation, Person }
 import ../../src/roles { Role }
 import ./layout { Field, Layout }
+
+// The invitations that an admin's changes have ended. It's here so that it outlasts a link.
+var ended: List<EndedInvitation> = []
 
 view PeopleScreen() at "/people" in Layout {
   live everyone = await Server.people.list()
@@ -14,6 +18,7 @@ view PeopleScreen() at "/people" in Layout {
   <ul class="list">
     for person in @everyone { <PersonRow person={person} is_admin={@is_admin}/> }
   </ul>
+  if not @ended.is_empty() { <EndedInvitations/> }
   <h2>"Invite someone"</h2>
   <form
     class="card short-form"
@@ -39,6 +44,24 @@ view PeopleScreen() at "/people" in Layout {
   </form>
 }
 
+fn tell_of(invitations: [EndedInvitation]) {
+  if invitations.is_empty() { return }
+  @ended.extend(invitations)
+  count = invitations.size.with_noun("invitation has", "invitations have")
+  toasts.show("{count} ended. See People for which.", kind: :warning)
+}
+
+// Taking the focus brings it into view, however long the list of people is.
+view EndedInvitations() {
+  <div class="alert warning stack ended" key={@ended.size} tabindex="-1" autofocus>
+    <strong>"These invitations have ended. Send again any that you still want."</strong>
+    for i, invitation in @ended key i {
+      <p>"{invitation.name} ({invitation.email}), as {invitation.role.name}"</p>
+    }
+    <div><button on.click={@ended.clear()}>"Dismiss this list"</button></div>
+  </div>
+}
+
 view PersonRow(person: Person, is_admin: Bool) {
   // Enabling the account again doesn't restore its reservations, so this asks first.
   fn disable() {
@@ -49,7 +72,7 @@ view PersonRow(person: Person, is_admin: Bool) {
       accept: "Disable",
       is_destructive: true,
     ) {
-      await Server.people.set_disabled(person.id, true)
+      tell_of(await Server.people.set_disabled(person.id, true))
     }
   }
 
@@ -65,7 +88,7 @@ view PersonRow(person: Person, is_admin: Bool) {
       for role in Role.all.filter(it => is_admin and it != person.role) key role {
         <button
           aria-label="Make {person.email} {role.name}"
-          on.click={await Server.people.set_role(person.id, role)}
+          on.click={tell_of(await Server.people.set_role(person.id, role))}
         >
           "Make {role.name}"
         </button>
@@ -75,7 +98,7 @@ view PersonRow(person: Person, is_admin: Bool) {
         aria-label="{verb} {person.email}"
         on.click={
           if person.is_disabled {
-            await Server.people.set_disabled(person.id, false)
+            _ = await Server.people.set_disabled(person.id, false)
           } else {
             await disable()
           }

@@ -71,7 +71,9 @@ view RowMenu(row: Stocked, title: Str, on.edit) {
   <menus.Menu aria-label="Change {@name}" class="ghost icon">
     view label() { <Icon name={icons.ellipsis}/> }
     <menus.MenuItem on.click={on.edit()}>"Edit or restock"</menus.MenuItem>
-    <menus.MenuItem on.click={sales.sell_one(row.id, @name, title)}>"Sell one over the counter"</menus.MenuItem>
+    <menus.MenuItem on.click={sales.sell_one(row.id, @name, title)}>
+      "Sell one over the counter"
+    </menus.MenuItem>
     <menus.MenuItem on.click={remove()}>"Remove edition"</menus.MenuItem>
   </menus.Menu>
 }

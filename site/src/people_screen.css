@@ -1,0 +1,1 @@
+.ended { --gap: 0.5rem; overflow-wrap: anywhere }
