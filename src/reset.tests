@@ -15,7 +15,6 @@ test "a mailed link replaces a forgotten password, and works once" with scenario
     tab.type("Password", "another-password")
     tab.click("Set password")
     tab.click("Sign in with it")
-    tab.click("Sign in or join")
     sign_in_by_form(tab, "ann", "another-password")
     expect tab.is_visible("Account menu")
     expect old_session.send(Server.account.my_name()) fails e and e.kind is :signed_out
