@@ -77,6 +77,7 @@ Each says what the app does until the owner decides otherwise.
 - Disable asks first, and says that the person's reservations will be put back. An account that an earlier release disabled keeps its copies until a seller acts.
 - The counter lists every open reservation, and the last 500 that ended.
 - Under both Open and Past, the counter's search finds a row by its customer, piece, edition, instrument and level, and by its status in the words that the row shows. So an overdue copy is found by “Overdue”, and not by “Set aside”.
+- After a password is set by a mailed link, “Sign in with it” signs out whoever is on that browser, and shows the sign-in form. Signing in there leads to the finder.
 - Anyone may join, and the limits are for each account, so ann+1@… and ann+2@… count as two.
 - A customer may have five open reservations, each for one copy of a different edition.
 - A customer who has canceled 20 reservations in the last 24 hours can't make another, but can still cancel. Copies that were collected or put back don't count.

@@ -1,9 +1,10 @@
 // Signing in and joining. Either one loads the page afresh, at the same address.
 import calls
+import router
 import widgets/dialog
 import ../../share/joining { anyone_may_join }
 import ../../src/account
-import ./layout { Field }
+import ./layout { Field, Layout }
 
 var is_open = false
 
@@ -19,6 +20,20 @@ pub view SignInDialog() {
       <SignInForm/>
     </dialog.Dialog>
   }
+}
+
+// For someone who has just set a password, and so has no screen to come back to.
+view SignInScreen() at "/sign-in" in Layout {
+  live me = await Server.account.me()
+
+  task go_to_finder {
+    run while @me is not none
+
+    router.replace("/")
+  }
+
+  <title>"Sign in"</title>
+  if @me is none { <SignInForm/> }
 }
 
 pub view SignInForm() {
