@@ -51,3 +51,20 @@ test "a seller's header is whole on a phone, a tablet and a laptop" with scenari
     expect widths.flat_map(width => faults_at(tab, width, 4)) == []
   })
 }
+
+test "the header is whole for every role, from the narrowest screen up" with scenarios, test_tabs {
+  set_time_limit(5m)
+  role: Role? = each(none, :customer, :seller, :admin)
+  play(() => {
+    (tab, link_count) = match role {
+      none => (open_tab("/"), 2)
+      some(:customer) => (open_as("W".repeat(100), :customer), 3)
+      some(staff) => (open_as("W".repeat(100), staff), 4)
+    }
+
+    // A layout changes at a whole number of rems, and has the least room just after that.
+    for rems in 20..=80 {
+      for width in [rems * 16, rems * 16 + 1] { expect faults_at(tab, width, link_count) == [] }
+    }
+  })
+}
