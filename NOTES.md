@@ -55,6 +55,7 @@ Each says what the app does until the owner decides otherwise.
 - If there are long shots, a button under the results shows them in place of the rest, with a heading such as “2 long shots”, and another goes back. They keep their ranks, which carry on from the others. The address remembers which list is shown. Any press goes back to the likely pieces, and so does running out of long shots.
 - Each list has six to a page, and an address that asks for a page past its last gives its last.
 - On a phone of 390 by 664, Up, Same, Down and the best result's title show together without scrolling. The buttons don't move as results change. To make room, “I play” and “My level” come after the first result there.
+- At every width from 320 up, the shop's name, the links and the account menu are whole and clear of each other. A person's name is shortened to fit. Up to 928 pixels it's left out, and so are the icons of links along the top.
 - On the finder, the arrow keys and Backspace work from the header too. Lists of choices, menus and dialogs keep them for themselves, and so does the account menu's button.
 - Clicking “Find a tune” or the shop's name starts a new search.
 - Easier editions count as a customer's level. The hardest one that's in stock is suggested.

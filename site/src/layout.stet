@@ -36,7 +36,7 @@ pub view Layout(children: view()) {
           </a>
         }
       </nav>
-      <div class="row">
+      <div class="row account">
         if @me is some(me) {
           // The menu needs the arrow keys for itself.
           <div on.keydown={event.stop_propagation()}><AccountMenu me={me}/></div>
@@ -75,7 +75,7 @@ view CounterLink() {
 view AccountMenu(me: Me) {
   <menus.Menu aria-label="Account menu" class="ghost">
     view label() {
-      <Avatar name={me.name}/><span class="wide-only">{me.name}</span>
+      <Avatar name={me.name}/><span class="name wide-only">{me.name}</span>
     }
     <menus.MenuLink href="/account">"Password"</menus.MenuLink>
     if me.is_seller { <menus.MenuLink href="/people">"People"</menus.MenuLink> }
