@@ -446,6 +446,13 @@ test "the buttons stop at sixty presses" with scenarios, test_tabs {
 
 // ## Long shots
 
+// This is as the samples have it.
+const fur_elise = Details {
+  title: "Für Elise",
+  composer: "Ludwig van Beethoven",
+  notes: "E5/8 D#5/8 E5/8 D#5/8 E5/8 B4/8 D5/8 C5/8 A4. C4/8 E4/8 A4/8 B4. E4/8 G#4/8 B4/8 C5.",
+}
+
 // Gives the heading, the ranks on the page, and any button for the other group.
 fn outline(tab: BrowserTab) -> Text {
   ranks = tab.texts(css(".rank")).join(" ")
@@ -464,14 +471,8 @@ test "ten right presses give one piece, for any player and in any octave"
       expect outline(tab) == alone and cards(tab) == ["Für Elise: Exact match"]
     }
 
-    written = Details {
-      title: "Für Elise",
-      composer: "Ludwig van Beethoven",
-      notes: "E5/8 D#5/8 E5/8 D#5/8 E5/8 B4/8 D5/8 C5/8 A4. C4/8 E4/8 A4/8 B4. E4/8 G#4/8 B4/8 C5.",
-    }
-
-    lower = Details { ..written, notes: written.notes.replace("4", "3").replace("5", "4") }
-    _ = seller.send(Server.pieces.change(id_of_piece("Für Elise"), Edit.of(written, lower)))
+    lower = Details { ..fur_elise, notes: fur_elise.notes.replace("4", "3").replace("5", "4") }
+    _ = seller.send(Server.pieces.change(id_of_piece("Für Elise"), Edit.of(fur_elise, lower)))
     tab.reload()
     expect outline(tab) == alone and cards(tab) == ["Für Elise: Exact match"]
     expect open_long_shots(tab) == ["Eine kleine Nachtmusik: 2 slips", "Morning Mood: 2 slips"]
@@ -596,6 +597,43 @@ test "a piece that one wrong press makes a long shot is a click away" with scena
     tab.press("down")
     expect outline(tab).starts_with("1 piece could be it | 1 |")
     expect tab.address() == "/?tune=SUDUDUDDDUUUD"
+  })
+}
+
+// ## The address
+
+test "once the long shots have run out, new ones don't take the screen" with scenarios, test_tabs {
+  play(() => {
+    (seller, tab) = (sample_shop().seller, open_tab("/?tune=SUUSDD"))
+    tab.visit("/?tune=DUDUDUDDDU")
+    tab.click("Not it? Show 2 long shots")
+    seller.send(Server.pieces.remove(Seen.of(entry(id_of_piece("Für Elise")))))
+    wait(5s)
+    expect outline(tab) == "2 pieces could be it | 1 2" and tab.address() == "/?tune=DUDUDUDDDU"
+
+    _ = seller.send(Server.pieces.add(fur_elise))
+    wait(5s)
+    expect outline(tab) == "1 piece could be it | 1 | Not it? Show 2 long shots"
+    expect cards(tab) == ["Für Elise: Exact match"]
+    tab.back()
+    expect tab.address() == "/?tune=SUUSDD"
+  })
+}
+
+test "a page past the last becomes the last, and stays so as the catalog grows"
+    with scenarios, test_tabs {
+  play(() => {
+    (seller, tab) = (sample_shop().seller, open_tab("/?tune=S"))
+    tab.visit("/?page=4")
+    expect tab.is_visible("18 pieces to choose from") and tab.address() == "/?page=3"
+    titles = tab.texts(css("h3"))
+    expect titles[0] == "The Entertainer"
+
+    _ = seller.send(Server.pieces.add(ode))
+    wait(5s)
+    expect tab.is_visible("19 pieces to choose from") and tab.texts(css("h3")) == titles
+    tab.back()
+    expect tab.address() == "/?tune=S"
   })
 }
 
