@@ -1,6 +1,6 @@
 import calls { Edit, Seen }
 import test_tabs { BoundingBox, BrowserTab, css, open_blank_tab, open_tab, role, wait }
-import server/scenarios { anonymous, kill, start }
+import server/scenarios { TestClient, anonymous, kill, start }
 import ./account { joined, signed_in }
 import ./catalog { for_each_note }
 import ./main { play }
@@ -634,6 +634,90 @@ test "a page past the last becomes the last, and stays so as the catalog grows"
     expect tab.is_visible("19 pieces to choose from") and tab.texts(css("h3")) == titles
     tab.back()
     expect tab.address() == "/?tune=S"
+  })
+}
+
+type AskedPage = Int where -1 <= it <= 3
+
+// The best piece makes long shots of the studies, and the seventh study gives them a second page.
+type Move =
+  | open(group: Group, page: AskedPage)
+  | other_group
+  | next_page
+  | back
+  | toggle_best
+  | toggle_seventh
+
+type Moves = List<Move> where it.size <= 8
+
+// Thirteen presses of Same give it this score.
+fn study(title: state.Title, score: Int) -> Details {
+  Details { ..ode, title, notes: "C4 ".repeat(score + 1) }
+}
+
+fn toggle(seller: TestClient, piece: Details) {
+  if seller.send(Server.catalog.list()).any(it => it.title == piece.title) {
+    seller.send(Server.pieces.remove(Seen.of(entry(id_of_piece(piece.title)))))
+  } else {
+    _ = seller.send(Server.pieces.add(piece))
+  }
+}
+
+fn shown(tab: BrowserTab) -> (Group, Int) {
+  is_long = tab.has_text(css("#results-heading"), "long shot")
+  page = tab.texts(css(".results [aria-current]")).first()?.to_int() else 1
+  (if is_long { :long_shots } else { :likely }, page)
+}
+
+fn asked(tab: BrowserTab) -> (Group, Int) {
+  pairs = Map.of(
+    tab.address().split('&').list(),
+    pair => (Text(pair.cut('=').0), Text(pair.cut('=').1 else "")),
+  )
+  (
+    Group.from_name(pairs.get("show") else "likely") else :likely,
+    pairs.get("page")?.to_int() else 1,
+  )
+}
+
+test "the address says the list and the page that are shown, and Back skips its corrections" (
+  moves: Moves,
+) with scenarios, test_tabs {
+  set_time_limit(5m)
+  play(() => {
+    (seller, best, seventh) = (signed_in("admin"), study("Best", 13), study("Seventh", 8))
+    for piece in [best, seventh] + List.filled(6, study("Study", 8)) {
+      _ = seller.send(Server.pieces.add(piece))
+    }
+
+    tab = open_tab("/?tune=U")
+    var steps_back = 0
+    for move in [Move.open(:long_shots, 2)] + moves + [Move.toggle_seventh, Move.toggle_best] {
+      match move {
+        :open(group, page) => {
+          // Each has its own presses, since opening the same address again isn't a step.
+          steps_back += 1
+          tab.visit("/?tune={"S".repeat(12 + steps_back)}&show={group.name}&page={page}")
+        }
+        :other_group => if tab.count(css(".other-group")) > 0 { tab.click(css(".other-group")) }
+        :next_page => if tab.count(role(:button, "Page 2")) > 0 {
+          tab.click("Page 2")
+          expect shown(tab).1 == 2
+        }
+        :back => if steps_back > 1 {
+          tab.back()
+          steps_back -= 1
+        }
+        :toggle_best => toggle(seller, best)
+        :toggle_seventh => toggle(seller, seventh)
+      }
+
+      wait(2s)
+      expect asked(tab) == shown(tab)
+    }
+
+    for _ in 0..steps_back { tab.back() }
+    expect tab.address() == "/?tune=U"
   })
 }
 
