@@ -52,8 +52,9 @@ Each says what the app does until the owner decides otherwise.
 - A result with no slip whose theme ran out says “First 7 presses match”, with its own number.
 - Of two pieces with the same score, the one with fewer slips comes first, and then the one that was entered first. Titles don't break ties, since a title can name a key.
 - A result is a long shot if its score is more than four below the best of the whole search. That's worked out afresh from the presses and the catalog alone, and with no presses there are none.
-- If there are long shots, a button under the results shows them in place of the rest, with a heading such as “2 long shots”, and another goes back. They keep their ranks, which carry on from the others. The address remembers which list is shown. Any press goes back to the likely pieces, and so does running out of long shots.
+- If there are long shots, a button under the results shows them in place of the rest, with a heading such as “2 long shots”, and another goes back. They keep their ranks, which carry on from the others. Any press goes back to the likely pieces, and so does running out of long shots.
 - Each list has six to a page, and an address that asks for a page past its last gives its last.
+- The address says the list and the page that are shown. If it asks for one that isn't there, it's corrected with no step for Back, so the finder doesn't jump to that one when it comes back.
 - On a phone of 390 by 664, Up, Same, Down and the best result's title show together without scrolling. The buttons don't move as results change. To make room, “I play” and “My level” come after the first result there.
 - At every width from 320 up, the shop's name, the links and the account menu are whole and clear of each other. A person's name is shortened to fit. Up to 928 pixels it's left out, and so are the icons of links along the top.
 - On the finder, the arrow keys and Backspace work from the header too. Lists of choices, menus and dialogs keep them for themselves, and so does the account menu's button.

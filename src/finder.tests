@@ -637,6 +637,43 @@ test "a page past the last becomes the last, and stays so as the catalog grows"
   })
 }
 
+test "on a slow connection, correcting the address undoes no click" with scenarios, test_tabs {
+  (button, address) = each(
+    ("Back to the best matches", "/?tune=DUDUDUDDDU"),
+    ("Up", "/?tune=DUDUDUDDDUU"),
+    ("Find a tune", "/"),
+    ("Catalog", "/pieces"),
+  )
+
+  play(() => {
+    (seller, tab) = (sample_shop().seller, open_tab("/?tune=DUDUDUDDDU"))
+    tab.set_network(:late_reply(1.5s), only: "/_calls/finder/search")
+    tab.click("Not it? Show 2 long shots")
+    wait(5s)
+    expect tab.is_visible("2 long shots")
+
+    tab.set_network(:late_reply(1.5s), only: "/_calls/")
+    tab.click(button)
+    seller.send(Server.pieces.remove(Seen.of(entry(id_of_piece("Für Elise")))))
+    wait(10s)
+    expect tab.address() == address
+  })
+}
+
+test "the address is corrected after Back too" with scenarios, test_tabs {
+  link = each("Find a tune", "Catalog")
+  play(() => {
+    (seller, tab) = (sample_shop().seller, open_tab("/?tune=DUDUDUDDDU&show=long_shots"))
+    tab.click(link)
+    seller.send(Server.pieces.remove(Seen.of(entry(id_of_piece("Für Elise")))))
+    tab.back()
+    wait(5s)
+    expect outline(tab) == "2 pieces could be it | 1 2" and tab.address() == "/?tune=DUDUDUDDDU"
+    tab.forward()
+    expect tab.address() == if link == "Catalog" { "/pieces" } else { "/" }
+  })
+}
+
 type AskedPage = Int where -1 <= it <= 3
 
 // The best piece makes long shots of the studies, and the seventh study gives them a second page.

@@ -41,6 +41,15 @@ view FinderScreen(
     Window.focus("results-heading")
   }
 
+  // The server sends another list or page if the one that's asked for isn't there. If the address
+  // went on asking for it, the screen would jump to it when it came back.
+  task correct_address {
+    run while not has_page(@results, @show, @page)
+
+    @show = @results.group
+    @page = @results.page
+  }
+
   task take_keys_from_header {
     run while header_keys.are_waiting
 
@@ -84,6 +93,13 @@ view FinderScreen(
       }
     </div>
   </div>
+}
+
+// While a page that was clicked is loading, `results` is still of the one before, so their differing
+// doesn't mean that it's missing.
+fn has_page(results: Results, group: Group, page: Int) -> Bool {
+  if group != results.group { return group is :likely or results.long_shot_count > 0 }
+  1 <= page <= results.page_count
 }
 
 view Matches(results: Results, press_count: Size) {
