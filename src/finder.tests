@@ -769,10 +769,10 @@ fn open_on_a_phone() -> BrowserTab {
 }
 
 // The tests click these, since Chromium keeps a tapped button pressed down for some real time.
-fn buttons(tab: BrowserTab) -> List<BoundingBox> { tab.bounding_boxes(css(".steps button")) }
+pub fn buttons(tab: BrowserTab) -> List<BoundingBox> { tab.bounding_boxes(css(".steps button")) }
 
 // Whether it's all between the header and the links along the bottom.
-fn is_in_view(tab: BrowserTab, box: BoundingBox) -> Bool {
+pub fn is_in_view(tab: BrowserTab, box: BoundingBox) -> Bool {
   (header, links) = (tab.bounding_box(css(".brand")), tab.bounding_box(css(".shell > header nav")))
   box.y >= header.y + header.height and box.y + box.height <= links.y
 }

@@ -2,6 +2,7 @@
 import test_tabs { BoundingBox, BrowserTab, css, open_tab }
 import server/scenarios
 import ./account { joined_as, signed_in }
+import ./finder { buttons, is_in_view }
 import ./main { play }
 import ./people { id_of }
 import ./roles { Role }
@@ -66,5 +67,17 @@ test "the header is whole for every role, from the narrowest screen up" with sce
     for rems in 20..=80 {
       for width in [rems * 16, rems * 16 + 1] { expect faults_at(tab, width, link_count) == [] }
     }
+  })
+}
+
+test "on a phone, a seller's bars leave room for the buttons and the best title"
+    with scenarios, test_tabs {
+  set_time_limit(120s)
+  play(() => {
+    tab = open_as("Margaret Richardson", :seller)
+    tab.resize(390, 664)
+    tab.visit("/?tune=SUUSDD")
+    boxes = buttons(tab) + [tab.bounding_box(css("h3", text: "Ode to Joy"))]
+    expect boxes.size == 4 and boxes.all(box => is_in_view(tab, box))
   })
 }
