@@ -3,7 +3,8 @@
 ## Open questions
 Each says what the app does until the owner decides otherwise.
 
-- **Is a list of their own the right place for long shots?** The ticket keeps them out of the heading's count and pages, and doesn't say where they go. They can't be dropped, since SPEC.md says that one mistake never drops the right piece, and that piece can be a long shot. With the samples, SUDUDUDDDUUU is Jesu, Joy of Man's Desiring from note 5 with one wrong press [3], five below Für Elise [8]. So they're all behind one button, “Not it? Show 1 long shot”.
+- **Should a later promotion end an earlier link?** Invitations to be a customer outlast an admin's removal. If another admin then makes such an invitee a seller or an admin, the old link still works and gives that role, since that's a new decision.
+- **What about an admin whom an earlier release disabled or demoted?** Nothing records when that was, so upgrading ends no invitations. An admin can delete them under People.
 
 ## Rules that always hold
 ### Who may do what
@@ -45,17 +46,17 @@ Each says what the app does until the owner decides otherwise.
 - A match may start at any note of any theme, and never runs on into another theme. Its starting note has no press, and it's counted as if the theme began there.
 - Presses that go on past the notes that the seller entered don't count as slips.
 - From a theme's first note, one slip is always allowed. With 10 presses to compare it's two, with 15 three, and so on.
-- From a later note, at least ten presses must be compared, and one slip is allowed for each full seven. The finder says so until there are ten presses.
+- From a later note, at least ten presses must be compared, and one slip is allowed for each full seven. The finder says so until there are ten presses. A missed press doesn't count toward those.
 - A match's score is the number of presses compared, less four for each slip, and less three if it starts at a later note. The number compared is the smaller of the number of presses and the number of notes after the starting one. Customers aren't shown the score.
 - A piece is listed by the best of its allowed matches: the highest score, then fewer slips, then the earlier theme, then the earlier note.
 - A result draws the theme that matched, with its name and any later start, as in “Opening, from note 5”. A piece with only an opening, matched from its first note, has no label. Notes before the start look like those that weren't reached, slips go by the theme's own note numbers, and Listen plays from the starting note. It stops if another press moves the match.
 - A result with no slip whose theme ran out says “First 7 presses match”, with its own number.
 - Of two pieces with the same score, the one with fewer slips comes first, and then the one that was entered first. Titles don't break ties, since a title can name a key.
-- A result is a long shot if its score is more than four below the best of the whole search. That's worked out afresh from the presses and the catalog alone, and with no presses there are none.
+- A result is a long shot if its score is more than four below the best of the whole search. That's worked out afresh from the presses and the catalog alone, and with no presses there are none. A result with no slip may be one, if its theme ran out.
 - If there are long shots, a button under the results shows them in place of the rest, with a heading such as “2 long shots”, and another goes back. They keep their ranks, which carry on from the others. Any press goes back to the likely pieces, and so does running out of long shots.
 - Each list has six to a page, and an address that asks for a page past its last gives its last.
 - The address says the list and the page that are shown. If it asks for one that isn't there, it's corrected with no step for Back, so the finder doesn't jump to that one when it comes back.
-- On a phone of 390 by 664, Up, Same, Down and the best result's title show together without scrolling. The buttons don't move as results change. To make room, “I play” and “My level” come after the first result there.
+- On a phone of 390 by 664, Up, Same, Down and the best result's title show together without scrolling, unless that title takes more than three lines. The buttons don't move as results change. To make room, “I play” and “My level” come after the first result there.
 - At every width from 320 up, the shop's name, the links and the account menu are whole and clear of each other. A person's name is shortened to fit. Up to 928 pixels it's left out, and so are the icons of links along the top.
 - On the finder, the arrow keys and Backspace work from the header too. Lists of choices, menus and dialogs keep them for themselves, and so does the account menu's button.
 - Clicking “Find a tune” or the shop's name starts a new search.
@@ -73,10 +74,11 @@ Each says what the app does until the owner decides otherwise.
 - An edit that changes a reserved edition's instrument or level is refused whole, and the seller is told to hand over or put back the copies first. Its name, price and count may still change, as may its piece's title, composer and themes.
 - A reservation whose edition was rewritten under an earlier release stays open, and can be ended as usual.
 - Disabling or demoting an admin who has accepted ends every unaccepted invitation to be a seller or an admin, in the same step, whoever sent it. That includes one that has expired or is disabled. People no longer lists them, their addresses can be invited again, and enabling her doesn't restore them.
-- Invitations to be a customer stay, and so do accounts that were already accepted. An admin who later gives such an invitee a role has made a new decision, so their link still works.
+- Invitations to be a customer stay, and so do accounts that were already accepted.
 - No invitation ends for a refused change, or for a change to a seller, a customer or an admin who hasn't accepted. Demoting a disabled admin ends them, but disabling her a second time doesn't.
 - Whoever made the change is told how many invitations ended. People names them, with their addresses and roles, until he dismisses that list or reloads the page.
-- Disable asks first, and says that the person's reservations will be put back. An account that an earlier release disabled keeps its copies until a seller acts.
+- Changing a role doesn't ask first. Disable does, and says that the person's reservations will be put back. An account that an earlier release disabled keeps its copies until a seller acts.
+- The “Hand over” dialog names the customer, piece, edition and price, and not the instrument or level.
 - The counter lists every open reservation, and the last 500 that ended.
 - Under both Open and Past, the counter's search finds a row by its customer, piece, edition, instrument and level, and by its status in the words that the row shows. So an overdue copy is found by “Overdue”, and not by “Set aside”.
 - After a password is set by a mailed link, “Sign in with it” signs out whoever is on that browser, and shows the sign-in form. Signing in there leads to the finder.
