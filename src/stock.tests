@@ -285,6 +285,23 @@ test "sales that were waiting when the seller left are named at her next visit, 
   })
 }
 
+test "a sale that meets an ended session is named once the seller has signed in again"
+    with scenarios, test_tabs {
+  set_time_limit(120s)
+  play(() => {
+    shop = sample_shop()
+    tab = shop.open_stock()
+    tab.set_network(:offline)
+    for _ in 0..2 { sell(tab, "Open Strings") }
+    signed_in("admin").send(Server.account.change_password("a-password", "another-password"))
+    tab.set_network(:ok)
+    wait(20s)
+    sign_in_by_form(tab, "admin", "another-password")
+    told = "A sale of Open Strings (Ode to Joy) wasn't counted. Please sign in."
+    expect uncounted(tab) == [told, told]
+  })
+}
+
 // `:lost_replies` and `:lost_requests` lose every try, so the page can't learn what became of a
 // sale.
 type Connection = quick | slow | offline | lost_reply | lost_replies | lost_requests
