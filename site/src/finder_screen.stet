@@ -95,8 +95,8 @@ view FinderScreen(
   </div>
 }
 
-// While a page that was clicked is loading, `results` is still of the one before, so their differing
-// doesn't mean that it's missing.
+// While a page that was clicked is loading, `results` is still of the one before, so their
+// differing doesn't mean that it's missing.
 fn has_page(results: Results, group: Group, page: Int) -> Bool {
   if group != results.group { return group is :likely or results.long_shot_count > 0 }
   1 <= page <= results.page_count

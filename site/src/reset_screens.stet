@@ -36,7 +36,9 @@ view ChoosePassword() at "/reset" in Layout {
   if @is_set and router.fragment().is_empty() {
     <p role="status">"Your password has been set."</p>
     // Someone else may be signed in on this browser.
-    <button class="primary" autofocus on.click={Server.sign_out("/sign-in")}>"Sign in with it"</button>
+    <button class="primary" autofocus on.click={Server.sign_out("/sign-in")}>
+      "Sign in with it"
+    </button>
   } else {
     <form
       class="card short-form"
