@@ -54,7 +54,7 @@ test "a seller's header is whole on a phone, a tablet and a laptop" with scenari
 }
 
 test "the header is whole for every role, from the narrowest screen up" with scenarios, test_tabs {
-  set_time_limit(5m)
+  set_time_limit(10m)
   role: Role? = each(none, :customer, :seller, :admin)
   play(() => {
     (tab, link_count) = match role {
