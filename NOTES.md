@@ -1,10 +1,7 @@
 # Notes
 
 ## Open questions
-Each says what the app does until the owner decides otherwise.
-
-- **Should a later promotion end an earlier link?** Invitations to be a customer outlast an admin's removal. If another admin then makes such an invitee a seller or an admin, the old link still works and gives that role, since that's a new decision.
-- **What about an admin whom an earlier release disabled or demoted?** Nothing records when that was, so upgrading ends no invitations. An admin can delete them under People.
+There are none.
 
 ## Rules that always hold
 ### Who may do what
@@ -12,7 +9,7 @@ Each says what the app does until the owner decides otherwise.
 - A **customer** is anyone who has joined. They can also reserve a copy, and see and cancel their own reservations.
 - A **seller** can also change pieces, themes, editions and stock, see every reservation, and mark one ready, collected or put back.
 - An **admin** is a seller who also gives out roles.
-- Once an admin who has accepted is disabled or demoted, no earlier invitation can make anyone a seller or an admin.
+- Once an admin who has accepted is disabled or demoted, no earlier invitation can make anyone a seller or an admin, unless an admin promotes its invitee afterward. That's a new decision, so the old link then gives the new role.
 
 ### Finding a tune
 - The key of a theme never affects any rank, even if each theme is moved to a different key.
@@ -76,6 +73,7 @@ Each says what the app does until the owner decides otherwise.
 - Disabling or demoting an admin who has accepted ends every unaccepted invitation to be a seller or an admin, in the same step, whoever sent it. That includes one that has expired or is disabled. People no longer lists them, their addresses can be invited again, and enabling her doesn't restore them.
 - Invitations to be a customer stay, and so do accounts that were already accepted.
 - No invitation ends for a refused change, or for a change to a seller, a customer or an admin who hasn't accepted. Demoting a disabled admin ends them, but disabling her a second time doesn't.
+- Upgrading ends no invitations, even if an earlier release disabled or demoted an admin. They can be deleted under People.
 - Whoever made the change is told how many invitations ended. People names them, with their addresses and roles, until he dismisses that list or reloads the page.
 - Changing a role doesn't ask first. Disable does, and says that the person's reservations will be put back. An account that an earlier release disabled keeps its copies until a seller acts.
 - The “Hand over” dialog names the customer, piece, edition and price, and not the instrument or level.
