@@ -1,5 +1,5 @@
 // Scenes get their users from `joined`, `signed_in` and `join_by_form`, and from people.tests.
-import test_tabs { BrowserTab, open_tab }
+import test_tabs { BrowserTab, css, open_tab }
 import server/scenarios {
   Checkpoint, Reply, TestClient, anonymous, as_user, becomes_true, checkpoint, last_as_reply,
 }
@@ -86,5 +86,20 @@ test "nobody joins without the code that was mailed to their address" with scena
     refusal = if anyone_may_join { "That code is wrong" } else { "You need an invitation" }
     expect post_join("bo", code).contains(refusal)
     expect anonymous().send(Server.account.sign_in("bo@example.com", "a-password")) fails _
+  })
+}
+
+test "the sign-in screen sends a member on with no step for Back, and lets a visitor join"
+    with scenarios, test_tabs {
+  play(() => {
+    (ann, visitor) = (joined("ann").open_tab("/pieces"), open_tab("/sign-in"))
+    ann.visit("/sign-in")
+    expect ann.address() == "/" and ann.is_visible("How does it go?")
+    ann.back()
+    expect ann.address() == "/pieces"
+
+    expect visitor.texts(css("form button")) == ["Sign in"]
+    visitor.click("Create an account")
+    expect visitor.texts(css("form button")) == ["Join"]
   })
 }

@@ -332,6 +332,22 @@ test "an exact match from a later note can come below a short theme" with scenar
   })
 }
 
+test "one more note lets a match start at the second, with no reload" with scenarios, test_tabs {
+  play(() => {
+    seller = signed_in("admin")
+    descent = Details { ..ode, title: "Descent", notes: "C5 C5 B4 A4 G4 G4 F4 E4 D4 D4 C4" }
+    id = seller.send(Server.pieces.add(descent))
+    tab = open_tab("/?tune=DDDSDDDSDD")
+    expect cards(tab) == ["Descent: 1 slip"]
+    expect tab.texts(css(".slips")) == ["You may have left out note 2."]
+
+    longer = Details { ..descent, notes: "{descent.notes} B3" }
+    _ = seller.send(Server.pieces.change(id, Edit.of(descent, longer)))
+    wait(5s)
+    expect cards(tab) == ["Descent (Opening, from note 2): Exact match"]
+  })
+}
+
 test "a result says where the slip was, and colors that note" with scenarios, test_tabs {
   play(() => {
     _ = signed_in("admin").send(Server.pieces.add(twinkle))
@@ -601,6 +617,19 @@ test "a piece that one wrong press makes a long shot is a click away" with scena
 }
 
 // ## The address
+
+test "an address that was typed by hand stays as it is until the next press"
+    with scenarios, test_tabs {
+  play(() => {
+    (_, tab) = (sample_shop(), open_tab("/?tune=suu-sdd&page=abc"))
+    wait(5s)
+    expect outline(tab) == "2 pieces could be it | 1 2"
+    expect cards(tab) == ["Ode to Joy: Exact match", "Twinkle, Twinkle, Little Star: 1 slip"]
+    expect tab.address() == "/?tune=suu-sdd&page=abc"
+    tab.click("Down")
+    expect tab.address() == "/?tune=SUUSDDD" and cards(tab) == ["Ode to Joy: Exact match"]
+  })
+}
 
 test "once the long shots have run out, new ones don't take the screen" with scenarios, test_tabs {
   play(() => {

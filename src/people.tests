@@ -213,6 +213,36 @@ test "no invitation ends for a refused change, or for a change to anyone but an 
   })
 }
 
+test "disabling an admin again ends no invitation, but demoting her then does"
+    with scenarios, test_tabs {
+  set_time_limit(120s)
+  play(() => {
+    (admin, (_, eve_id)) = (signed_in("admin"), invited("eve", :admin))
+    _ = admin.send(Server.people.set_disabled(eve_id, true))
+    sue = invitation(admin, "sue", :seller)
+    expect admin.send(Server.people.set_disabled(eve_id, true)).is_empty()
+    expect everyone(admin) == ["Admin: admin", "eve: admin", "sue: seller"]
+
+    office = admin.open_tab("/people")
+    office.click("Make eve@example.com seller")
+    expect office.is_visible("1 invitation has ended. See People for which.")
+    expect office.texts(css(".ended p")) == ["sue (sue@example.com), as seller"]
+    expect accept(sue) fails e and e.code == "bad-link"
+  })
+}
+
+test "a customer's link outlasts the admin who sent it, and gives the role of a later promotion"
+    with scenarios {
+  play(() => {
+    (admin, (eve, eve_id)) = (signed_in("admin"), invited("eve", :admin))
+    cy = invitation(eve, "cy", :customer)
+    expect admin.send(Server.people.set_disabled(eve_id, true)).is_empty()
+    expect admin.send(Server.people.set_role(id_of(admin, "cy"), :seller)).is_empty()
+    accept(cy)
+    expect everyone(signed_in("cy")) == ["Admin: admin", "eve: admin", "cy: seller"]
+  })
+}
+
 test "an admin is told which invitations ended, even if the reply is lost and he moves on"
     with scenarios, test_tabs {
   set_time_limit(120s)

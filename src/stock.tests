@@ -230,6 +230,31 @@ test "a sale that has waited can't take a reserved copy, and the seller is told"
   })
 }
 
+test "a sale of an edition that was removed meanwhile is named, through reloads, until dismissed"
+    with scenarios, test_tabs {
+  set_time_limit(120s)
+  play(() => {
+    shop = sample_shop()
+    tab = shop.open_stock()
+    sell(tab, "The Recital Library")
+    expect tab.is_visible("Sold one copy of The Recital Library.")
+
+    tab.set_network(:offline)
+    sell(tab, "Open Strings")
+    signed_in("admin").send(Server.stock.remove(Seen.of(shop.stocked("Open Strings"))))
+    tab.set_network(:ok)
+    wait(20s)
+    told =
+      "A sale of Open Strings (Ode to Joy) wasn't counted. The shop no longer stocks that edition."
+    expect uncounted(tab) == [told]
+    tab.reload()
+    expect uncounted(tab) == [told]
+    tab.click("Dismiss the sale of Open Strings")
+    tab.reload()
+    expect uncounted(tab).is_empty()
+  })
+}
+
 test "each sale that an outage outlasts is named until it's dismissed, even if storage is full"
     with scenarios, test_tabs {
   set_time_limit(120s)

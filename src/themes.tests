@@ -4,7 +4,7 @@ import server/scenarios { anonymous, kill, start }
 import ./account { joined, signed_in }
 import ./main { play }
 import ./pieces { entry, ode, twinkle }
-import ./sample { SampleShop }
+import ./sample { SampleShop, sample_shop }
 import ./stock { Shop, shop_with }
 import ./catalog
 
@@ -242,5 +242,51 @@ test "a half-entered theme outlasts a reload, until it's saved or canceled"
     tab.type("Notes as text", ode.notes)
     for button in [if is_saved { save } else { "Cancel" }, link] { tab.click(button) }
     expect tab.value("Notes as text") == if is_saved and not is_new { ode.notes } else { started }
+  })
+}
+
+test "a half-entered theme shows in no other editor" with scenarios, test_tabs {
+  set_time_limit(120s)
+  play(() => {
+    shop = sample_shop()
+    tab = shop.seller.open_tab("/pieces/{shop.piece_id}")
+    tab.click("Add a theme")
+    tab.type("Name", "Bridge")
+    for key in ["C4", "D4", "E4"] { tab.click(key) }
+
+    for link in ["Catalog", "Für Elise", "Add a theme"] { tab.click(link) }
+    expect tab.texts(css("h1")) == ["Add a theme to Für Elise"]
+    expect tab.value("Name") == "" and tab.value("Notes as text") == ""
+    for link in ["Catalog", "Add a piece"] { tab.click(link) }
+    expect tab.value("Notes as text") == ""
+    for link in ["Catalog", "Ode to Joy", "Edit piece"] { tab.click(link) }
+    expect tab.value("Notes as text") == "F#4 F#4 G4 A4 A4 G4 F#4 E4 D4 D4 E4 F#4 F#4. E4/8 E4/2"
+
+    for link in ["Catalog", "Ode to Joy", "Add a theme"] { tab.click(link) }
+    expect tab.value("Name") == "Bridge" and tab.value("Notes as text") == "C4 D4 E4"
+  })
+}
+
+test "each of the four editors has its own heading, button for saving and way back"
+    with scenarios, test_tabs {
+  set_time_limit(120s)
+  play(() => {
+    shop = shop_with_chorus()
+    (piece, chorus_id) = ("/pieces/{shop.piece_id}", entry(shop.piece_id).themes[1].id)
+    editors: List<(Text, Text, Text, Text)> = [
+      ("/new-piece", "Add a piece", "Add to the catalog", "/pieces"),
+      ("{piece}/edit", "Edit Greensleeves", "Save", piece),
+      ("{piece}/new-theme", "Add a theme to Greensleeves", "Add the theme", piece),
+      ("{piece}/themes/{chorus_id}", "Edit Greensleeves: Chorus", "Save", piece),
+    ]
+
+    tab = shop.seller.open_tab("/")
+    for (address, heading, save, way_back) in editors {
+      tab.visit(address)
+      expect tab.texts(css("h1")) == [heading] and tab.title() == heading
+      expect tab.texts(css("form footer button")) == ["Cancel", save]
+      tab.click("Cancel")
+      expect tab.address() == way_back
+    }
   })
 }
