@@ -9,7 +9,7 @@ import ./people { id_of }
 import ./reservations { counts }
 import ./stock { Shop, first_steps, shop_with }
 
-// Starts the server and runs a scene. Put any settings that the server needs here, as in "LIMIT=5".
+// Starts the server and runs a scene.
 pub fn play(scene: fn()) {
   settings: [Str] = [
     "ADMIN_EMAIL=admin@example.com",

@@ -2,7 +2,6 @@
 import calls
 import router
 import widgets/dialog
-import ../../share/joining { anyone_may_join }
 import ../../src/account
 import ./layout { Field, Layout }
 
@@ -58,11 +57,9 @@ pub view SignInForm() {
         <a href="/forgot-password" rel="external">"Forgot your password?"</a>
       </form>
     }
-    if anyone_may_join {
-      <button on.click={@is_joining = not @is_joining}>
-        if @is_joining { "Back" } else { "Create an account" }
-      </button>
-    }
+    <button on.click={@is_joining = not @is_joining}>
+      if @is_joining { "Back" } else { "Create an account" }
+    </button>
   </div>
 }
 
