@@ -1,9 +1,10 @@
 import server/access_test { Customer }
-import server/scenarios { TestClient, anonymous, checkpoint }
+import server/scenarios { TestClient, anonymous }
 import server/two_worlds
-import ./account { joined, mailed_code, signed_in }
+import ./account
+import ./helpers/accounts { invitation, invited, joined, signed_in }
 import ./main { play }
-import ./people { invited }
+import ./people
 import ./pieces { Details, ode }
 import ./reservations { reserving }
 import ./stock { shop_with }
@@ -68,10 +69,9 @@ fn try_other_writes(outsider: TestClient, guess: Str) {
   expect adding.status() == refusal and loading.status() == refusal
 
   // The link is for a second account, since using it would sign them out of their first.
-  (alias, since) = ("second-{me?.name else "visitor"}", checkpoint())
-  signed_in("admin").send(Server.people.invite(alias, "{alias}@example.com", :customer))
+  code = invitation(signed_in("admin"), "second-{me?.name else "visitor"}", :customer)
   expect outsider.send(Server.reset.set_password(guess, "a-password")) fails _
-  outsider.send(Server.reset.set_password(mailed_code(alias, since), "a-password"))
+  outsider.send(Server.reset.set_password(code, "a-password"))
 }
 
 // List what a lower role may use after `except`, so that a route that's added later is refused too.

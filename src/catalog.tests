@@ -1,7 +1,7 @@
 import test_tabs { css, open_tab, wait }
 import server/scenarios
 import ../share/editions { Description }
-import ./account { signed_in }
+import ./helpers/accounts { signed_in }
 import ./main { play }
 import ./pieces { Details, ode }
 import ./stock { Shop, shop_with }

@@ -4,9 +4,8 @@ import test_tabs { BrowserTab, becomes_true, css }
 import server/scenarios { wait }
 import ../share/editions { Description, Instrument, Level }
 import ../share/status { Status }
-import ./account { joined, joined_as, signed_in }
+import ./helpers/accounts { invited, joined, joined_as, signed_in }
 import ./main { play }
-import ./people { invited }
 import ./pieces { entry, ode }
 import ./reservations { counts, reserving }
 import ./sample { sample_shop }

@@ -1,8 +1,8 @@
 import calls { Edit, Seen }
 import test_tabs { BoundingBox, BrowserTab, css, open_blank_tab, open_tab, role, wait }
 import server/scenarios { TestClient, anonymous, kill, start }
-import ./account { joined, signed_in }
 import ./catalog { for_each_note }
+import ./helpers/accounts { joined, signed_in }
 import ./main { play }
 import ./pieces { Details, entry, ode, twinkle }
 import ./sample { SampleShop, sample_shop }

@@ -1,10 +1,10 @@
 // The layout's header, in Chromium.
 import test_tabs { BoundingBox, BrowserTab, css, open_tab }
 import server/scenarios
-import ./account { joined_as, signed_in }
 import ./finder { buttons, is_in_view }
+import ./helpers/accounts { id_of, joined_as }
 import ./main { play }
-import ./people { id_of }
+import ./people
 import ./roles { Role }
 import ./sample { sample_shop }
 

@@ -3,9 +3,9 @@ import calls { Seen }
 import server/scenarios { TestClient, kill, start }
 import ../share/editions { Description, Money }
 import ../share/status { Status }
-import ./account { joined, signed_in }
 import ./counter
-import ./people { id_of }
+import ./helpers/accounts { id_of, joined, signed_in }
+import ./people
 import ./reservations { counts }
 import ./stock { Shop, first_steps, shop_with }
 

@@ -1,7 +1,7 @@
 import tasks
 import test_tabs { becomes_true, css, open_tab }
 import server/scenarios { TestClient, anonymous, checkpoint, kill, start }
-import ./account { joined, mailed_code, signed_in }
+import ./helpers/accounts { accept, id_of, invitation, invited, joined, mailed_code, signed_in }
 import ./main { play }
 import ./people
 import ./reservations { counts, reserving }
@@ -10,19 +10,6 @@ import ./roles { Role }
 import ./sample { sample_shop }
 import ./stock { shop_with }
 import ./counter
-
-// Returns someone whom the admin has invited, and their account's id.
-pub fn invited(name: Str, role: Role = :customer) -> (TestClient, Text) {
-  (admin, since) = (signed_in("admin"), checkpoint())
-  admin.send(Server.people.invite(name, "{name}@example.com", role))
-  anonymous().send(Server.reset.set_password(mailed_code(name, since), "a-password"))
-  (signed_in(name), id_of(admin, name))
-}
-
-pub fn id_of(staff: TestClient, name: Str) -> Text {
-  everyone = staff.send(Server.people.list())
-  copy (everyone.first_where(it => it.email == "{name}@example.com") else panic("not listed")).id
-}
 
 test "an admin invites someone as a seller, demotes them, and disables them"
     with scenarios, test_tabs {
@@ -34,7 +21,7 @@ test "an admin invites someone as a seller, demotes them, and disables them"
     office.type("Their email", "ann@example.com")
     office.type("Their role", "seller")
     office.click("Invite")
-    anonymous().send(Server.reset.set_password(mailed_code("ann", since), "a-password"))
+    accept(mailed_code("ann", since))
 
     ann = signed_in("ann")
     expect ann.send(Server.people.list()).size == 2
@@ -138,17 +125,6 @@ test "a customer who reserves just as they're disabled is left with no copy" wit
 }
 
 // ## Invitations, when an admin is disabled or demoted
-
-// Returns the code in their link.
-fn invitation(sender: TestClient, name: Str, role: Role) -> Text {
-  since = checkpoint()
-  sender.send(Server.people.invite(name, "{name}@example.com", role))
-  mailed_code(name, since)
-}
-
-fn accept(code: Str) {
-  anonymous().send(Server.reset.set_password(code, "a-password"))
-}
 
 fn everyone(staff: TestClient) -> List<Text> {
   staff.send(Server.people.list()).map(it => "{it.name}: {it.role.name}")

@@ -1,6 +1,6 @@
 import test_tabs { BrowserTab, css, role, wait }
 import server/scenarios { TestClient, anonymous }
-import ./account { joined, signed_in }
+import ./helpers/accounts { joined, signed_in }
 import ./main { play }
 
 // Its contour is SUUSDDDDSUUSDS.

@@ -2,8 +2,8 @@ import calls { Edit, ExportCall }
 import tasks
 import test_tabs { becomes_true, css, open_tab, wait }
 import server/scenarios { anonymous, kill, start }
-import ./account { ask_for_code, join_by_form, joined }
 import ./counter { close_shop_for }
+import ./helpers/accounts { ask_for_code, join_by_form, joined }
 import ./main { play }
 import ./pieces { entry, ode, twinkle }
 import ./stock { Shop, first_steps, shop_with }

@@ -1,6 +1,7 @@
 import test_tabs { open_tab, role }
 import server/scenarios { anonymous, checkpoint }
-import ./account { joined, mailed_code, sign_in_by_form, signed_in }
+import ./account
+import ./helpers/accounts { joined, mailed_code, sign_in_by_form, signed_in }
 import ./main { play }
 import ./people
 

@@ -1,6 +1,7 @@
 import test_tabs { BrowserTab, becomes_true, css, open_tab, role, wait }
 import server/scenarios { TestClient }
-import ./account { joined, sign_in_by_form, signed_in }
+import ./account
+import ./helpers/accounts { joined, sign_in_by_form, signed_in }
 import ./main { play }
 import ./pieces { entry, ode, twinkle }
 import ./sample { SampleShop, sample_shop }

@@ -1,7 +1,7 @@
 import tasks
 import test_tabs { css, role }
 import server/scenarios { anonymous, kill, start }
-import ./account { joined, signed_in }
+import ./helpers/accounts { joined, signed_in }
 import ./main { play }
 import ./pieces { entry, ode, twinkle }
 import ./sample { SampleShop, sample_shop }
