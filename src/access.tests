@@ -3,11 +3,10 @@ import server/scenarios { TestClient, anonymous }
 import server/two_worlds
 import ./account
 import ./helpers/accounts { invitation, invited, joined, signed_in }
+import ./helpers/shops { ode, reserving, shop_with }
 import ./main { play }
 import ./people
-import ./pieces { Details, ode }
-import ./reservations { reserving }
-import ./stock { shop_with }
+import ./pieces { Details }
 import ./sample
 import ./reset
 

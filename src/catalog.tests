@@ -2,9 +2,9 @@ import test_tabs { css, open_tab, wait }
 import server/scenarios
 import ../share/editions { Description }
 import ./helpers/accounts { signed_in }
+import ./helpers/shops { Shop, ode, shop_with }
 import ./main { play }
-import ./pieces { Details, ode }
-import ./stock { Shop, shop_with }
+import ./pieces { Details }
 
 test "a new shop's catalog says that it's empty" with scenarios, test_tabs {
   set_time_limit(120s)

@@ -5,26 +5,28 @@ import server/scenarios { wait }
 import ../share/editions { Description, Instrument, Level }
 import ../share/status { Status }
 import ./helpers/accounts { invited, joined, joined_as, signed_in }
+import ./helpers/shops {
+  Shop, close_shop_for, entry, first_steps, ode, reserving, sample_shop, shop_with,
+}
 import ./main { play }
-import ./pieces { entry, ode }
-import ./reservations { counts, reserving }
-import ./sample { sample_shop }
-import ./stock { Shop, first_steps, shop_with }
+import ./pieces
+import ./reservations
+import ./stock
 
 test "collecting takes a copy out of the stock, and putting one back frees it" with scenarios {
   play(() => {
     (shop, (sue, _)) = (shop_with(3), invited("sue", :seller))
     ids = ["ann", "bo"].map(name => joined(name).send(reserving(shop.edition_id)))
     sue.send(Server.counter.mark_ready(ids[0]))
-    expect counts(shop) == (3, 2, 1)
+    expect shop.counts() == (3, 2, 1)
     sue.send(Server.counter.mark_collected(ids[0]))
     expect sue.send(Server.counter.mark_collected(ids[0])) fails e
       and e.message == "That copy has already been collected."
-    expect counts(shop) == (2, 1, 1)
+    expect shop.counts() == (2, 1, 1)
     sue.send(Server.counter.put_back(ids[1]))
     expect sue.send(Server.counter.mark_ready(ids[1])) fails e
       and e.message == "That copy has been put back on the shelf."
-    expect counts(shop) == (2, 0, 2)
+    expect shop.counts() == (2, 0, 2)
   })
 }
 
@@ -42,7 +44,7 @@ test "if a customer cancels as the seller hands the copy over, just one of them 
     })
 
     expect worked[0] != worked[1]
-    expect counts(shop) == if worked[0] { (1, 0, 1) } else { (0, 0, 0) }
+    expect shop.counts() == if worked[0] { (1, 0, 1) } else { (0, 0, 0) }
   })
 }
 
@@ -111,13 +113,6 @@ test "a customer who keeps reserving and canceling can't push a sale off the cou
 
     expect shop.seller.send(Server.counter.past()).any(it => it.id == sold)
   })
-}
-
-// The server is stopped meanwhile, which makes the days pass quickly.
-pub fn close_shop_for(time: Duration) {
-  scenarios.kill()
-  wait(time)
-  scenarios.start([])
 }
 
 test "a copy is overdue fourteen days after it's set aside, but is still kept"
@@ -195,7 +190,7 @@ fn reserve_at_every_stage(shop: Shop, instruments: [Instrument]) {
     (customer, description) = (joined("c{i}"), Description { ..first_steps, instrument, level })
     seller = signed_in("admin")
     edition_id = seller.send(Server.stock.add(shop.piece_id, stock.Details { description }))
-    id = customer.send(Server.reservations.reserve(edition_id, Seen.of(description)))
+    id = customer.send(reserving(edition_id, description))
     match status {
       :asked => {}
       :ready => seller.send(Server.counter.mark_ready(id))
@@ -279,7 +274,7 @@ test "the counter's buttons fit even if every text is as long and wide as it may
     _ = shop.seller.send(Server.pieces.change(shop.piece_id, Edit.of(ode, longest)))
     shop.change_to(description, 1)
     customer = joined_as("w".repeat(64), "W".repeat(100))
-    _ = customer.send(Server.reservations.reserve(shop.edition_id, Seen.of(description)))
+    _ = customer.send(reserving(shop.edition_id, description))
     tab = shop.seller.open_tab("/counter")
     for width in [390, 800, 1024, 1280] {
       tab.resize(width, 800)

@@ -3,11 +3,13 @@ import test_tabs { BoundingBox, BrowserTab, css, open_blank_tab, open_tab, role,
 import server/scenarios { TestClient, anonymous, kill, start }
 import ./catalog { for_each_note }
 import ./helpers/accounts { joined, signed_in }
+import ./helpers/shops {
+  Shop, chorus, entry, fur_elise, id_of_piece, ode, sample_shop, shop_with, shop_with_chorus,
+  twinkle,
+}
 import ./main { play }
-import ./pieces { Details, entry, ode, twinkle }
-import ./sample { SampleShop, sample_shop }
-import ./stock { shop_with }
-import ./themes { chorus, id_of_piece, shop_with_chorus }
+import ./pieces { Details }
+import ./themes
 import ./reservations
 
 // Gives the titles from every page, with the long shots last.
@@ -43,7 +45,7 @@ fn with_one_mistake(meant: Str) -> List<Text> {
 
 test "no single mistake drops the right piece" with scenarios {
   play(() => {
-    signed_in("admin").send(Server.sample.load())
+    _ = sample_shop()
     for meant in ["D", "DUDUD", "DUDUDUDDDUUUDUUU"] {
       for presses in with_one_mistake(meant) { expect titles_found(presses).has("Für Elise") }
     }
@@ -112,7 +114,7 @@ test "rewriting a piece in another key doesn't move it, even if its title names 
 
 test "a visitor narrows the list with the buttons and the keys" with scenarios, test_tabs {
   play(() => {
-    signed_in("admin").send(Server.sample.load())
+    _ = sample_shop()
     tab = open_tab("/")
     expect tab.is_visible("18 pieces to choose from")
     tab.click("Page 3")
@@ -145,9 +147,7 @@ const short_study = Details {
 
 // Returns the id of Short Study, which is entered after the samples.
 fn load_samples_and_short_study() -> Text {
-  seller = signed_in("admin")
-  seller.send(Server.sample.load())
-  seller.send(Server.pieces.add(short_study))
+  sample_shop().seller.send(Server.pieces.add(short_study))
 }
 
 // Gives each result's title and verdict, in order.
@@ -222,7 +222,7 @@ test "a chorus finds its piece in any key, and removing it leaves a reservation 
     with scenarios, test_tabs {
   set_time_limit(120s)
   play(() => {
-    (SampleShop { seller, piece_id }, ann) = (shop_with_chorus(), joined("ann"))
+    (Shop { seller, piece_id, .. }, ann) = (shop_with_chorus(), joined("ann"))
     tab = ann.open_tab("/?tune=SDDDDDUUUD")
     listed: List<Text> = ["Greensleeves (Chorus): Exact match", "Canon in D: 1 slip"]
     expect cards(tab) == listed and tab.is_visible(role(:img, "Notes: {chorus.notes}"))
@@ -461,13 +461,6 @@ test "the buttons stop at sixty presses" with scenarios, test_tabs {
 }
 
 // ## Long shots
-
-// This is as the samples have it.
-const fur_elise = Details {
-  title: "Für Elise",
-  composer: "Ludwig van Beethoven",
-  notes: "E5/8 D#5/8 E5/8 D#5/8 E5/8 B4/8 D5/8 C5/8 A4. C4/8 E4/8 A4/8 B4. E4/8 G#4/8 B4/8 C5.",
-}
 
 // Gives the heading, the ranks on the page, and any button for the other group.
 fn outline(tab: BrowserTab) -> Text {

@@ -3,10 +3,10 @@ import test_tabs { BoundingBox, BrowserTab, css, open_tab }
 import server/scenarios
 import ./finder { buttons, is_in_view }
 import ./helpers/accounts { id_of, joined_as }
+import ./helpers/shops { sample_shop }
 import ./main { play }
 import ./people
 import ./roles { Role }
-import ./sample { sample_shop }
 
 // Opens the finder for someone who has reserved a copy, which a seller's badge then counts.
 fn open_as(name: Str, role: Role) -> BrowserTab {

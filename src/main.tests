@@ -5,9 +5,10 @@ import ../share/editions { Description, Money }
 import ../share/status { Status }
 import ./counter
 import ./helpers/accounts { id_of, joined, signed_in }
+import ./helpers/shops { Shop, first_steps, reserving, shop_with }
 import ./people
-import ./reservations { counts }
-import ./stock { Shop, first_steps, shop_with }
+import ./reservations
+import ./stock
 
 // Starts the server and runs a scene.
 pub fn play(scene: fn()) {
@@ -53,7 +54,7 @@ fn Model.act(edit self, shop: Shop, edit clients: [TestClient], action: Action) 
   open = @open()
   match action {
     :reserve(person) => {
-      call = Server.reservations.reserve(shop.edition_id, Seen.of(@description))
+      call = reserving(shop.edition_id, @description)
       if open.size < @copies and open.all(hold => hold.person != person) {
         @holds.push(Hold { id: clients[Int(person)].send(call), person, price: @description.price })
       } else {
@@ -139,7 +140,7 @@ fn Model.move(edit self, client: TestClient, person: Person, back: Few, status: 
 
 fn Model.compare(self, shop: Shop, clients: [TestClient]) {
   open = @open()
-  expect counts(shop) == (@copies, open.size, @copies - open.size)
+  expect shop.counts() == (@copies, open.size, @copies - open.size)
   expect shop.stocked().details.description == @description
   for person in Person.all {
     theirs = @holds.filter(hold => hold.person == person).reversed()

@@ -2,13 +2,12 @@ import tasks
 import test_tabs { becomes_true, css, open_tab }
 import server/scenarios { TestClient, anonymous, checkpoint, kill, start }
 import ./helpers/accounts { accept, id_of, invitation, invited, joined, mailed_code, signed_in }
+import ./helpers/shops { reserving, sample_shop, shop_with }
 import ./main { play }
 import ./people
-import ./reservations { counts, reserving }
+import ./reservations
 import ./reset
 import ./roles { Role }
-import ./sample { sample_shop }
-import ./stock { shop_with }
 import ./counter
 
 test "an admin invites someone as a seller, demotes them, and disables them"
@@ -103,7 +102,7 @@ test "if disabling is refused, nothing is put back" with scenarios {
         and e.kind is :forbidden
     }
 
-    expect counts(shop) == (1, 1, 0)
+    expect shop.counts() == (1, 1, 0)
   })
 }
 
@@ -120,7 +119,7 @@ test "a customer who reserves just as they're disabled is left with no copy" wit
       }
     }))
 
-    expect counts(shop) == (1, 0, 1)
+    expect shop.counts() == (1, 0, 1)
   })
 }
 

@@ -1,23 +1,8 @@
 import test_tabs { BrowserTab, css, role, wait }
 import server/scenarios { TestClient, anonymous }
 import ./helpers/accounts { joined, signed_in }
+import ./helpers/shops { entry, ode, twinkle }
 import ./main { play }
-
-// Its contour is SUUSDDDDSUUSDS.
-pub const ode = Details {
-  title: "Ode to Joy",
-  composer: "Beethoven",
-  notes: "E4 E4 F4 G4 G4 F4 E4 D4 C4 C4 D4 E4 E4. D4/8 D4/2",
-}
-
-// Its contour is SUSUSDDSDSDSD.
-pub const twinkle = Details {
-  title: "Twinkle",
-  composer: "Traditional",
-  notes: "C4 C4 G4 G4 A4 A4 G4/2 F4 F4 E4 E4 D4 D4 C4/2",
-}
-
-pub fn entry(id: Str) -> catalog.Entry { anonymous().send(Server.catalog.one(id)) }
 
 test "a seller adds, corrects and removes a piece" with scenarios {
   play(() => {

@@ -2,21 +2,12 @@ import calls { Edit, ExportCall }
 import tasks
 import test_tabs { becomes_true, css, open_tab, wait }
 import server/scenarios { anonymous, kill, start }
-import ./counter { close_shop_for }
+import ./counter
 import ./helpers/accounts { ask_for_code, join_by_form, joined }
+import ./helpers/shops { close_shop_for, entry, first_steps, ode, reserving, shop_with, twinkle }
 import ./main { play }
-import ./pieces { entry, ode, twinkle }
-import ./stock { Shop, first_steps, shop_with }
-
-pub fn reserving(edition_id: Str) -> ExportCall<Text> {
-  Server.reservations.reserve(edition_id, Seen.of(first_steps))
-}
-
-// Gives how many copies are in the shop, how many are reserved, and how many customers are offered.
-pub fn counts(shop: Shop) -> (Int, Int, Int) {
-  stocked = shop.stocked()
-  (stocked.details.copies, stocked.reserved, entry(shop.piece_id).offers[0].available)
-}
+import ./pieces
+import ./stock
 
 test "of five customers who ask at once, only as many succeed as there are copies" with scenarios {
   set_time_limit(120s)
@@ -29,7 +20,7 @@ test "of five customers who ask at once, only as many succeed as there are copie
       expect replies.count(reply => reply.contains("the last copy has just gone")) == 5 - copies
     })
 
-    expect counts(shop) == (copies, copies, 0)
+    expect shop.counts() == (copies, copies, 0)
   })
 }
 
@@ -59,11 +50,11 @@ test "whatever else takes the last copy as a customer asks for it, just one of t
     has_ann_won = statuses[0] == 200
     expect ann.send(Server.reservations.mine()).size == if has_ann_won { 1 } else { 0 }
     if has_ann_won or rival is :customer {
-      expect counts(shop) == (1, 1, 0)
+      expect shop.counts() == (1, 1, 0)
     } else if rival is :removal {
       expect entry(shop.piece_id).offers.is_empty()
     } else {
-      expect counts(shop) == (0, 0, 0)
+      expect shop.counts() == (0, 0, 0)
     }
   })
 }
@@ -78,7 +69,7 @@ test "only its customer can cancel a reservation, which frees the copy once" wit
     expect anonymous().send(reserving(shop.edition_id)) fails e and e.kind is :signed_out
     _ = bo.send(reserving(shop.edition_id))
     expect ann.send(canceling) fails e and e.message == "That reservation has been canceled."
-    expect counts(shop) == (1, 1, 0)
+    expect shop.counts() == (1, 1, 0)
   })
 }
 
@@ -97,7 +88,7 @@ test "a reserved copy can't be sold, counted away or removed" with scenarios {
       expect shop.seller.send(removing) fails e and e.message.contains("has reserved “First Steps”")
     }
 
-    expect counts(shop) == (1, 1, 0)
+    expect shop.counts() == (1, 1, 0)
   })
 }
 
@@ -167,7 +158,7 @@ test "a teacher can reserve and collect copies for a whole school in a day" with
       shop.seller.send(Server.counter.mark_collected(ann.send(reserving(shop.edition_id))))
     }
 
-    expect counts(shop) == (0, 0, 0)
+    expect shop.counts() == (0, 0, 0)
   })
 }
 
@@ -197,7 +188,7 @@ test "a reservation is saved once, even if the server crashes or its disk fails"
     _ = same_call.send(reserving(shop.edition_id))
     kill()
     start([])
-    expect counts(shop) == (2, 1, 1) and ann.send(Server.reservations.mine()).size == 1
+    expect shop.counts() == (2, 1, 1) and ann.send(Server.reservations.mine()).size == 1
   })
 }
 
@@ -214,7 +205,7 @@ test "a visitor finds a tune, joins without losing it, and has a copy set aside"
     expect tab.address() == "/?tune=SUUSD" and tab.is_visible("Suggested for you")
     tab.click("Set aside First Steps")
     expect tab.is_visible("Reserved") and not tab.is_visible("Suggested for you")
-    expect counts(shop) == (2, 1, 1)
+    expect shop.counts() == (2, 1, 1)
   })
 }
 
@@ -299,7 +290,7 @@ test "a copy is reserved once, whatever the network does" with scenarios, test_t
     tab.set_network(each(:lost_request(1), :lost_reply(1), :repeat(5s)))
     tab.click("Set aside First Steps")
     wait(45s)
-    expect tab.is_visible("Reserved") and counts(shop) == (3, 1, 2)
+    expect tab.is_visible("Reserved") and shop.counts() == (3, 1, 2)
   })
 }
 
@@ -309,7 +300,7 @@ test "a customer sees what they'll pay, which leaves out what they've canceled"
     (shop, ann) = (shop_with(2), joined("ann"))
     urtext = Description { name: "Urtext", price: 12.75 }
     for customer in [joined("bo"), copy ann] { _ = customer.send(reserving(shop.edition_id)) }
-    _ = ann.send(Server.reservations.reserve(shop.add_edition(urtext, 1), Seen.of(urtext)))
+    _ = ann.send(reserving(shop.add_edition(urtext, 1), urtext))
     tab = ann.open_tab("/reservations")
     expect tab.texts(css(".open .price")) == ["$12.75", "$4.50"]
     expect tab.is_visible("To pay when you collect: $17.25")

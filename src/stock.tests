@@ -2,39 +2,11 @@ import test_tabs { BrowserTab, becomes_true, css, open_tab, role, wait }
 import server/scenarios { TestClient }
 import ./account
 import ./helpers/accounts { joined, sign_in_by_form, signed_in }
+import ./helpers/shops { entry, first_steps, ode, sample_shop, shop_with, twinkle }
 import ./main { play }
-import ./pieces { entry, ode, twinkle }
-import ./sample { SampleShop, sample_shop }
+import ./pieces
 import ./counter
 import ./reservations
-
-pub const first_steps = Description {
-  name: "First Steps",
-  instrument: :piano,
-  level: :beginner,
-  price: 4.50,
-}
-
-// A shop that has Ode to Joy in one edition.
-pub data Shop { seller: TestClient, piece_id: Text, edition_id: Text }
-
-pub fn shop_with(copies: Copies) -> Shop {
-  seller = signed_in("admin")
-  piece_id = seller.send(Server.pieces.add(ode))
-  edition_id = seller.send(Server.stock.add(piece_id, Details { description: first_steps, copies }))
-  Shop { seller, piece_id, edition_id }
-}
-
-pub fn Shop.add_edition(self, description: Description, copies: Copies) -> Text {
-  @seller.send(Server.stock.add(@piece_id, Details { description, copies }))
-}
-
-pub fn Shop.stocked(self) -> Stocked { copy @seller.send(Server.stock.of_piece(@piece_id))[0] }
-
-pub fn Shop.change_to(self, description: Description, copies: Copies) {
-  changed = Edit.of(@stocked().details, Details { description, copies })
-  _ = @seller.send(Server.stock.change(@edition_id, changed))
-}
 
 test "copies are sold one at a time until there are none" with scenarios {
   play(() => {
@@ -123,7 +95,7 @@ test "while a copy is reserved, a seller can change its price but not its instru
   set_time_limit(120s)
   play(() => {
     (shop, ann, name) = (sample_shop(), joined("ann"), "First Steps at the Piano")
-    (tab, saved) = (shop.seller.open_tab("/pieces/{shop.piece_id}"), shop.stocked(name).details)
+    (tab, saved) = (shop.open_piece(), shop.stocked(name).details)
     for button in ["Change {name}", "Edit or restock"] { tab.click(button) }
     id = shop.reserve(ann, name)
 
@@ -165,9 +137,6 @@ test "the catalog lists each piece's instruments, and adds up its copies"
 
 // ## Sales on a bad connection
 
-fn SampleShop.open_stock(self) -> BrowserTab { @seller.open_tab("/pieces/{@piece_id}") }
-fn SampleShop.copies(self, name: Str) -> Int { @stocked(name).details.copies }
-
 fn sell(tab: BrowserTab, name: Str) {
   for button in ["Change {name}", "Sell one over the counter"] { tab.click(button) }
 }
@@ -179,7 +148,7 @@ test "a second sale counts while the first is on its way, but a double click is 
   set_time_limit(120s)
   play(() => {
     (shop, ann) = (sample_shop(), joined("ann"))
-    tab = shop.open_stock()
+    tab = shop.open_piece()
     tab.click("Change The Recital Library")
     tab.double_click("Sell one over the counter")
     wait(10s)
@@ -200,7 +169,7 @@ test "three sales count as three, offline or after a lost reply" with scenarios,
   is_offline = each(true, false)
   play(() => {
     shop = sample_shop()
-    tab = shop.open_stock()
+    tab = shop.open_piece()
     tab.set_network(if is_offline { :offline } else { :lost_reply(1) })
     for _ in 0..3 {
       sell(tab, "The Recital Library")
@@ -219,7 +188,7 @@ test "a sale that has waited can't take a reserved copy, and the seller is told"
   play(() => {
     (shop, ann) = (sample_shop(), joined("ann"))
     _ = shop.reserve(ann, "Open Strings")
-    tab = shop.open_stock()
+    tab = shop.open_piece()
     tab.set_network(:offline)
     for _ in 0..2 { sell(tab, "Open Strings") }
     tab.set_network(:ok)
@@ -236,7 +205,7 @@ test "a sale of an edition that was removed meanwhile is named, through reloads,
   set_time_limit(120s)
   play(() => {
     shop = sample_shop()
-    tab = shop.open_stock()
+    tab = shop.open_piece()
     sell(tab, "The Recital Library")
     expect tab.is_visible("Sold one copy of The Recital Library.")
 
@@ -262,7 +231,7 @@ test "each sale that an outage outlasts is named until it's dismissed, even if s
   is_storage_full = each(false, true)
   play(() => {
     shop = sample_shop()
-    tab = shop.open_stock()
+    tab = shop.open_piece()
     tab.set_storage_full(is_storage_full)
     tab.set_network(:offline)
     for name in ["Open Strings", "Open Strings", "Parlor Favorites"] { sell(tab, name) }
@@ -287,7 +256,7 @@ test "sales that were waiting when the seller left are named at her next visit, 
   signs_out = each(false, true)
   play(() => {
     shop = sample_shop()
-    var tab = shop.open_stock()
+    var tab = shop.open_piece()
     tab.set_network(:offline)
     for name in ["Open Strings", "Parlor Favorites"] { sell(tab, name) }
     if signs_out {
@@ -316,7 +285,7 @@ test "a sale that meets an ended session is named once the seller has signed in 
   set_time_limit(120s)
   play(() => {
     shop = sample_shop()
-    tab = shop.open_stock()
+    tab = shop.open_piece()
     tab.set_network(:offline)
     for _ in 0..2 { sell(tab, "Open Strings") }
     signed_in("admin").send(Server.account.change_password("a-password", "another-password"))
@@ -376,7 +345,7 @@ test "every sale is counted once, or the seller is told that it wasn't or may no
   (connection, interruption) = (each(Connection.all), each(Interruption.all))
   play(() => {
     (shop, plenty, scarce) = (sample_shop(), "The Recital Library", "Parlor Favorites")
-    tab = shop.open_stock()
+    tab = shop.open_piece()
     connection.begin(tab)
     for name in [plenty, scarce, plenty] { sell_by_keys(tab, name) }
     interruption.play(tab)

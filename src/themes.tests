@@ -2,31 +2,11 @@ import tasks
 import test_tabs { css, role }
 import server/scenarios { anonymous, kill, start }
 import ./helpers/accounts { joined, signed_in }
+import ./helpers/shops {
+  Shop, chorus, entry, id_of_piece, ode, sample_shop, shop_with, shop_with_chorus, twinkle,
+}
 import ./main { play }
-import ./pieces { entry, ode, twinkle }
-import ./sample { SampleShop, sample_shop }
-import ./stock { Shop, shop_with }
-import ./catalog
-
-// Its contour is SDDDDDUUUDSDUUDD.
-pub const chorus = Details {
-  name: "Chorus",
-  notes: "G5 G5 F#5 E5 D5 B4 G4 A4 B4 C5 A4 A4 G#4 A4 B4 G#4 E4",
-}
-
-// A shop that has loaded the samples, and added the chorus to its piece, which is Greensleeves.
-pub fn shop_with_chorus() -> SampleShop {
-  seller = signed_in("admin")
-  seller.send(Server.sample.load())
-  piece_id = id_of_piece("Greensleeves")
-  _ = seller.send(Server.themes.add(piece_id, chorus))
-  SampleShop { seller, piece_id }
-}
-
-pub fn id_of_piece(title: Str) -> Text {
-  listings = anonymous().send(Server.catalog.list())
-  copy (listings.first_where(it => it.title == title) else panic("not listed")).id
-}
+import ./pieces
 
 fn names(piece_id: Str) -> List<Text> { entry(piece_id).themes.map(it => Text(it.name)) }
 
@@ -34,7 +14,7 @@ fn named(name: Str) -> Details { Details { ..chorus, name } }
 
 test "themes stay in the order entered, through corrections and a restart" with scenarios {
   play(() => {
-    SampleShop { seller, piece_id } = shop_with_chorus()
+    Shop { seller, piece_id, .. } = shop_with_chorus()
     for name in ["Verse", "Bridge"] { _ = seller.send(Server.themes.add(piece_id, named(name))) }
     id = entry(piece_id).themes[1].id
     typed = Details { name: "\u{a0}CHORUS ", notes: "c4 ".repeat(8) }
@@ -53,7 +33,7 @@ test "themes stay in the order entered, through corrections and a restart" with 
 test "a theme that's refused changes nothing, and the seller is told what to correct"
     with scenarios {
   play(() => {
-    SampleShop { seller, piece_id } = shop_with_chorus()
+    Shop { seller, piece_id, .. } = shop_with_chorus()
     verse = named("Verse")
     id = seller.send(Server.themes.add(piece_id, verse))
     saved = entry(piece_id)
@@ -82,7 +62,7 @@ test "a theme that's refused changes nothing, and the seller is told what to cor
 
 test "a piece takes five themes besides its opening, and its names are its own" with scenarios {
   play(() => {
-    SampleShop { seller, piece_id } = shop_with_chorus()
+    Shop { seller, piece_id, .. } = shop_with_chorus()
     longest = Details { name: " {"é".repeat(40)} ", notes: "C4 ".repeat(40) }
     _ = seller.send(Server.themes.add(piece_id, longest))
     expect seller.send(Server.themes.add(piece_id, named("É".repeat(40)))) fails e
@@ -117,7 +97,7 @@ test "the opening can't be renamed or removed, and correcting it keeps the other
 
 test "a theme isn't changed or removed from a screen that's out of date" with scenarios {
   play(() => {
-    SampleShop { seller, piece_id } = shop_with_chorus()
+    Shop { seller, piece_id, .. } = shop_with_chorus()
     seen = entry(piece_id).themes[1]
     _ = seller.send(Server.themes.change(piece_id, seen.id, Edit.of(chorus, named("Refrain"))))
     renaming = Server.themes.change(piece_id, seen.id, Edit.of(chorus, named("Burden")))
@@ -187,7 +167,7 @@ test "a piece's screen shows and plays every theme, and only a seller can edit t
 test "a seller plays a theme, corrects it and removes it" with scenarios, test_tabs {
   set_time_limit(120s)
   play(() => {
-    SampleShop { seller, piece_id } = shop_with_chorus()
+    Shop { seller, piece_id, .. } = shop_with_chorus()
     tab = seller.open_tab("/pieces/{piece_id}")
     tab.click("Add a theme")
     tab.type("Name", " chorus ")
@@ -224,7 +204,7 @@ test "a half-entered theme outlasts a reload, until it's saved or canceled"
   is_new = each(true, false)
   is_saved = each(true, false)
   play(() => {
-    SampleShop { seller, piece_id } = shop_with_chorus()
+    Shop { seller, piece_id, .. } = shop_with_chorus()
     (link, save) = if is_new {
       ("Add a theme", "Add the theme")
     } else {
