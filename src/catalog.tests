@@ -2,6 +2,7 @@ import test_tabs { css, open_tab, wait }
 import server/scenarios
 import ../share/editions { Description }
 import ./helpers/accounts { signed_in }
+import ./helpers/screens { for_each_note, part_of_note }
 import ./helpers/shops { Shop, ode, shop_with }
 import ./main { play }
 import ./pieces { Details }
@@ -24,24 +25,14 @@ test "a visitor reads a piece's opening on the staff" with scenarios, test_tabs 
       expect tab.attribute(part_of_note(i, ".body"), "transform") == "translate(0 {y})"
     }
 
-    expect for_each_note(tab, ".ledger") == [0, 0, 1, 2, 2, 0, 0, 0, 0]
-    expect for_each_note(tab, ".hollow") == [1, 1, 0, 0, 0, 0, 0, 0, 0]
-    expect for_each_note(tab, "circle") == [0, 0, 0, 1, 0, 0, 0, 0, 0]
-    expect for_each_note(tab, ".flag") == [0, 0, 0, 0, 1, 2, 0, 0, 0]
-    expect for_each_note(tab, ".sign-sharp") == [0, 0, 0, 0, 0, 1, 0, 0, 0]
-    expect for_each_note(tab, ".sign-natural") == [0, 0, 0, 0, 0, 0, 1, 0, 0]
-    expect for_each_note(tab, ".sign-flat") == [0, 0, 0, 0, 0, 0, 0, 1, 0]
+    expect for_each_note(tab, ".ledger") == "..122...."
+    expect for_each_note(tab, ".hollow") == "11......."
+    expect for_each_note(tab, "circle") == "...1....."
+    expect for_each_note(tab, ".flag") == "....12..."
+    expect for_each_note(tab, ".sign-sharp") == ".....1..."
+    expect for_each_note(tab, ".sign-natural") == "......1.."
+    expect for_each_note(tab, ".sign-flat") == ".......1."
   })
-}
-
-// The staff's first child is its clef.
-pub fn part_of_note(index: Int, selector: Str) -> Text {
-  css(".staff > :nth-child({index + 2}) {selector}")
-}
-
-// Counts such parts in each note of the screen's only staff.
-pub fn for_each_note(tab: test_tabs.BrowserTab, selector: Str) -> List<Int> {
-  List.filled_by(tab.count(css(".staff .note")), i => tab.count(part_of_note(i, selector)))
 }
 
 test "listening lights each note in turn, until it's stopped or left" with scenarios, test_tabs {
@@ -49,9 +40,9 @@ test "listening lights each note in turn, until it's stopped or left" with scena
   play(() => {
     tab = open_tab("/pieces/{signed_in("admin").send(Server.pieces.add(ode))}")
     tab.click("Listen: Ode to Joy")
-    expect for_each_note(tab, ".sounding").find(1) == 0
+    expect for_each_note(tab, ".sounding") == "1.............."
     wait(1200ms)
-    expect for_each_note(tab, ".sounding").find(1) == 2
+    expect for_each_note(tab, ".sounding") == "..1............"
     tab.click("Stop: Ode to Joy")
     wait(1s)
     expect tab.count(css(".sounding")) == 0

@@ -1,8 +1,8 @@
 import calls { Edit, Seen }
 import test_tabs { BoundingBox, BrowserTab, css, open_blank_tab, open_tab, role, wait }
 import server/scenarios { TestClient, anonymous, kill, start }
-import ./catalog { for_each_note }
 import ./helpers/accounts { joined, signed_in }
+import ./helpers/screens { buttons, cards, for_each_note, is_in_view, open_long_shots, outline }
 import ./helpers/shops {
   Shop, chorus, entry, fur_elise, id_of_piece, ode, sample_shop, shop_with, shop_with_chorus,
   twinkle,
@@ -150,21 +150,15 @@ fn load_samples_and_short_study() -> Text {
   sample_shop().seller.send(Server.pieces.add(short_study))
 }
 
-// Gives each result's title and verdict, in order.
-fn verdicts(tab: BrowserTab) -> List<Text> {
-  (titles, badges) = (tab.texts(css("h3")), tab.texts(css(".verdict")))
-  List.filled_by(titles.size, i => "{titles[i]}: {badges[i]}")
-}
-
 test "a long match with a slip beats a short one with none, in any key" with scenarios, test_tabs {
   play(() => {
     (id, tab) = (load_samples_and_short_study(), open_tab("/?tune=SUUSDDUDSUUSDS"))
     listed: List<Text> = ["Ode to Joy: 1 slip", "Short Study: First 7 presses match"]
-    expect verdicts(tab) == listed
+    expect cards(tab) == listed
     in_f = Details { ..short_study, notes: "F4 F4 G4 A4 A4 G4 F4 G4" }
     _ = signed_in("admin").send(Server.pieces.change(id, Edit.of(short_study, in_f)))
     tab.reload()
-    expect verdicts(tab) == listed
+    expect cards(tab) == listed
   })
 }
 
@@ -172,51 +166,26 @@ test "fewer slips win a tie in the score, until one more press breaks it"
     with scenarios, test_tabs {
   play(() => {
     (_, tab) = (load_samples_and_short_study(), open_tab("/?tune=SUUSDDUDSUU"))
-    expect verdicts(tab) == ["Short Study: First 7 presses match", "Ode to Joy: 1 slip"]
+    expect cards(tab) == ["Short Study: First 7 presses match", "Ode to Joy: 1 slip"]
     tab.click("Same")
-    expect verdicts(tab) == ["Ode to Joy: 1 slip", "Short Study: First 7 presses match"]
+    expect cards(tab) == ["Ode to Joy: 1 slip", "Short Study: First 7 presses match"]
   })
 }
 
 test "a match is exact if every press was compared, and none slipped" with scenarios, test_tabs {
   play(() => {
     (_, tab) = (load_samples_and_short_study(), open_tab("/?tune=SUUSDDU"))
-    expect verdicts(tab) == ["Short Study: Exact match", "Ode to Joy: 1 slip"]
+    expect cards(tab) == ["Short Study: Exact match", "Ode to Joy: 1 slip"]
     tab.visit("/?tune=SUUSDDDDSUUSDS")
-    expect verdicts(tab) == ["Ode to Joy: Exact match"]
+    expect cards(tab) == ["Ode to Joy: Exact match"]
     expect open_long_shots(tab) == ["Short Study: 1 slip"]
     tab.click("Up")
-    expect verdicts(tab) == ["Ode to Joy: First 14 presses match"]
+    expect cards(tab) == ["Ode to Joy: First 14 presses match"]
     expect open_long_shots(tab) == ["Short Study: 1 slip"]
   })
 }
 
 // ## Later themes and later notes
-
-// Gives each result's title, any label in brackets, and its verdict.
-fn cards(tab: BrowserTab) -> List<Text> {
-  List.filled_by(tab.count(css(".match")), i => {
-    card = ".match:nth-of-type({i + 1})"
-    labels = tab.texts(css("{card} .theme-label")).map(it => " ({it})").join("")
-    "{tab.texts(css("{card} h3"))[0]}{labels}: {tab.texts(css("{card} .verdict"))[0]}"
-  })
-}
-
-// Presses the button that shows the long shots, and gives their cards.
-fn open_long_shots(tab: BrowserTab) -> List<Text> {
-  tab.click(css(".other-group"))
-  cards(tab)
-}
-
-// Gives a letter for each note of the first result, if it has this class, and otherwise a dot.
-fn notes_with(tab: BrowserTab, class: Str) -> Text {
-  staff = ".match:first-of-type .staff"
-  List
-    .filled_by(tab.count(css("{staff} .note")), i => {
-      if tab.count(css("{staff} > :nth-child({i + 2}) .{class}")) == 1 { "x" } else { "." }
-    })
-    .join("")
-}
 
 test "a chorus finds its piece in any key, and removing it leaves a reservation alone"
     with scenarios, test_tabs {
@@ -263,8 +232,8 @@ test "the middle of a tune is found from the tenth press" with scenarios, test_t
     tab.click("Same")
     expect cards(tab) == ["Ode to Joy (Opening, from note 5): Exact match"]
     expect not tab.is_visible(hint)
-    expect notes_with(tab, "ink-unreached") == "xxxx..........."
-    expect notes_with(tab, "ink-matched") == "....xxxxxxxxxxx"
+    expect for_each_note(tab, ".ink-unreached") == "1111..........."
+    expect for_each_note(tab, ".ink-matched") == "....11111111111"
     for button in ["Same", "Up", "Up"] { tab.click(button) }
     expect cards(tab) == ["Ode to Joy (Opening, from note 5): First 10 presses match"]
   })
@@ -276,9 +245,9 @@ test "a result is played from its starting note, until the match moves" with sce
     _ = shop_with_chorus()
     tab = open_tab("/?tune=DDDDSUUSDS")
     tab.click("Listen: Ode to Joy")
-    expect notes_with(tab, "sounding") == "....x.........."
+    expect for_each_note(tab, ".sounding") == "....1.........."
     wait(5500ms)
-    expect notes_with(tab, "sounding") == "..............x"
+    expect for_each_note(tab, ".sounding") == "..............1"
     wait(1s)
     expect tab.is_visible("Listen: Ode to Joy")
 
@@ -298,7 +267,7 @@ test "a match from a later note may have a slip, which goes by the theme's own n
     tab.visit("/?tune=USDDUDSUUSDS")
     expect cards(tab) == ["{ode_from_3}: 1 slip"]
     expect tab.texts(css(".slips")) == ["Note 8 doesn't go the way you pressed."]
-    expect notes_with(tab, "ink-slipped") == ".......x......."
+    expect for_each_note(tab, ".ink-slipped") == ".......1......."
     tab.visit("/?tune=USDDDDSUDUSDS")
     expect cards(tab) == ["{ode_from_3}: 1 slip"]
     expect tab.texts(css(".slips")) == ["You may have pressed once too often before note 12."]
@@ -353,7 +322,7 @@ test "a result says where the slip was, and colors that note" with scenarios, te
     _ = signed_in("admin").send(Server.pieces.add(twinkle))
     tab = open_tab("/?tune=SUSDSDDS")
     expect tab.is_visible("Note 5 doesn't go the way you pressed.")
-    expect for_each_note(tab, ".ink-slipped").find(1) == 4
+    expect for_each_note(tab, ".ink-slipped") == "....1........."
     expect tab.count(css(".ink-matched")) == 8 and tab.count(css(".ink-unreached")) == 5
     tab.visit("/?tune=SUUSDDS")
     expect tab.is_visible("You may have left out note 4.")
@@ -462,12 +431,6 @@ test "the buttons stop at sixty presses" with scenarios, test_tabs {
 
 // ## Long shots
 
-// Gives the heading, the ranks on the page, and any button for the other group.
-fn outline(tab: BrowserTab) -> Text {
-  ranks = tab.texts(css(".rank")).join(" ")
-  (tab.texts(css("#results-heading")) + [ranks] + tab.texts(css(".other-group"))).join(" | ")
-}
-
 test "ten right presses give one piece, for any player and in any octave"
     with scenarios, test_tabs {
   play(() => {
@@ -493,10 +456,11 @@ test "a piece that's four below the best could be it, and one that's five below 
   play(() => {
     (_, tab) = (sample_shop(), open_tab("/?tune=SUUSDD"))
     expect outline(tab) == "2 pieces could be it | 1 2"
-    expect verdicts(tab) == ["Ode to Joy: Exact match", "Twinkle, Twinkle, Little Star: 1 slip"]
+    expect cards(tab) == ["Ode to Joy: Exact match", "Twinkle, Twinkle, Little Star: 1 slip"]
     tab.visit("/?tune=USDDDSUUSDS")
     expect outline(tab) == "2 pieces could be it | 1 2"
-    expect verdicts(tab) == ["Ode to Joy: 1 slip", "Largo from the New World Symphony: 2 slips"]
+    expect cards(tab)
+      == ["Ode to Joy (Opening, from note 3): 1 slip", "Largo from the New World Symphony: 2 slips"]
     tab.visit("/?tune=DDDDUUUDSD")
     expect outline(tab) == "2 pieces could be it | 1 2 | Not it? Show 1 long shot"
     expect tab.texts(css("h3")) == ["Greensleeves", "Canon in D"]
@@ -781,6 +745,7 @@ test "the address says the list and the page that are shown, and Back skips its 
 }
 
 // ## On a phone
+// These tests click the buttons, since Chromium keeps a tapped one pressed down for some real time.
 
 fn open_on_a_phone() -> BrowserTab {
   tab = open_blank_tab()
@@ -788,15 +753,6 @@ fn open_on_a_phone() -> BrowserTab {
   tab.resize(390, 664)
   tab.visit("/")
   tab
-}
-
-// The tests click these, since Chromium keeps a tapped button pressed down for some real time.
-pub fn buttons(tab: BrowserTab) -> List<BoundingBox> { tab.bounding_boxes(css(".steps button")) }
-
-// Whether it's all between the header and the links along the bottom.
-pub fn is_in_view(tab: BrowserTab, box: BoundingBox) -> Bool {
-  (header, links) = (tab.bounding_box(css(".brand")), tab.bounding_box(css(".shell > header nav")))
-  box.y >= header.y + header.height and box.y + box.height <= links.y
 }
 
 test "a phone shows the buttons and the best title together, and the buttons stay still"

@@ -1,8 +1,8 @@
 // The layout's header, in Chromium.
 import test_tabs { BoundingBox, BrowserTab, css, open_tab }
 import server/scenarios
-import ./finder { buttons, is_in_view }
 import ./helpers/accounts { id_of, joined_as }
+import ./helpers/screens { buttons, is_in_view }
 import ./helpers/shops { sample_shop }
 import ./main { play }
 import ./people
