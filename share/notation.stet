@@ -1,7 +1,7 @@
 // Notes as a seller types them, such as "G4/8 G4/8 G4/8 Eb4/2". Each has a letter, perhaps # or b,
 // and an octave. It's a quarter note unless a slash gives another length, and a dot may follow.
 import unicode
-import ./notes { Accidental, Length, Letter, Note, Octave, Opening, max_notes, min_notes }
+import ./notes { Accidental, Length, Letter, Note, Octave, ThemeNotes, max_notes, min_notes }
 
 pub type Mistake = unreadable(word: Text) | too_few(count: Int) | too_many(count: Int)
 
@@ -13,15 +13,15 @@ pub fn Mistake.message(self) -> Text {
   }
 }
 
-pub fn read_opening(text: Str) -> Opening {
-  var opening = List<Note>()
+pub fn read_theme_notes(text: Str) -> ThemeNotes {
+  var tune = List<Note>()
   for word in unicode.words(text) {
-    opening.push(read_note(word) else fail Mistake.unreadable(word.first_bytes(20)))
+    tune.push(read_note(word) else fail Mistake.unreadable(word.first_bytes(20)))
   }
 
-  if opening.size < min_notes { fail Mistake.too_few(opening.size) }
-  if opening.size > max_notes { fail Mistake.too_many(opening.size) }
-  opening
+  if tune.size < min_notes { fail Mistake.too_few(tune.size) }
+  if tune.size > max_notes { fail Mistake.too_many(tune.size) }
+  tune
 }
 
 pub fn read_note(word: Str) -> Note? {

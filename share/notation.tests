@@ -27,15 +27,15 @@ test "each note has the pitch of its key on a piano" {
   }
 }
 
-test "an opening is tidied when it's written again" {
-  expect write(read_opening(" c4 d4/4\ne♭4/8.  f4 g4/2 a4 b4/16 c5/1 "))
+test "a theme's notes are tidied when they're written again" {
+  expect write(read_theme_notes(" c4 d4/4\ne♭4/8.  f4 g4/2 a4 b4/16 c5/1 "))
     == "C4 D4 Eb4/8. F4 G4/2 A4 B4/16 C5/1"
 }
 
-test "an opening has 8 to 40 notes, and nothing else" {
+test "a theme has 8 to 40 notes, and nothing else" {
   count = each(8, 40)
-  expect read_opening("C4 ".repeat(count)).size == count
-  expect read_opening("C4 ".repeat(7)) fails Mistake.too_few(7)
-  expect read_opening("C4 ".repeat(41)) fails Mistake.too_many(41)
-  expect read_opening("C4 D4 la F4") fails Mistake.unreadable("la")
+  expect read_theme_notes("C4 ".repeat(count)).size == count
+  expect read_theme_notes("C4 ".repeat(7)) fails Mistake.too_few(7)
+  expect read_theme_notes("C4 ".repeat(41)) fails Mistake.too_many(41)
+  expect read_theme_notes("C4 D4 la F4") fails Mistake.unreadable("la")
 }

@@ -41,15 +41,14 @@ pub data Note {
 pub const min_notes = 8
 pub const max_notes = 40
 
-pub type Opening = List<Note> where min_notes <= it.size <= max_notes
+pub type ThemeNotes = List<Note> where min_notes <= it.size <= max_notes
 
 pub const max_name_length = 40
 
 pub type ThemeName = Text where not it.is_blank() and it.char_count() <= max_name_length
 
-// A part of a piece that a customer may remember, such as its opening or a chorus. Each has as many
-// notes as an opening may.
-pub data Theme { key id: Text, name: ThemeName, notes: Opening }
+// A part of a piece that a customer may remember, such as its opening or a chorus.
+pub data Theme { key id: Text, name: ThemeName, notes: ThemeNotes }
 
 // A piece may have this many besides its opening.
 pub const max_later_themes = 5

@@ -1,6 +1,6 @@
 // Searching the catalog by a tune's ups and downs.
 import ../share/contour { Step }
-import ../share/notes { Opening }
+import ../share/notes { ThemeNotes }
 import ./catalog { Entry, shows }
 import ./ranking { Match }
 import ./slips { Mark }
@@ -90,7 +90,7 @@ export query search(
   results
 }
 
-fn notes_of(piece: Piece) -> List<Opening> { piece.themes().map(theme => theme.notes) }
+fn notes_of(piece: Piece) -> List<ThemeNotes> { piece.themes().map(theme => theme.notes) }
 
 fn verdict_on(found: Match, press_count: Size) -> Verdict {
   if found.slips > 0 { return :slipped(found.slips) }
@@ -151,7 +151,7 @@ spec fn is_fair(verdict: Verdict, presses: [Step], tune: [Step]) -> Bool {
   }
 }
 
-spec fn all_notes(pieces: [(Text, Piece)]) -> [List<Opening>] {
+spec fn all_notes(pieces: [(Text, Piece)]) -> [List<ThemeNotes>] {
   pieces.map(((_, piece)) => notes_of(piece))
 }
 

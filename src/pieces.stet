@@ -3,7 +3,7 @@ import calls { Edit, Seen }
 import unicode
 import server/backend { Staff, Tx }
 import ../share/notation
-import ../share/notes { LaterThemes, Opening }
+import ../share/notes { LaterThemes, ThemeNotes }
 import ./catalog
 import ./state { Composer, Piece, State, Title }
 import ./stock
@@ -20,9 +20,9 @@ fn Details.to_piece(self, later_themes: LaterThemes) -> Piece {
   Piece { title: unicode.trim(@title), composer: unicode.trim(@composer), opening, later_themes }
 }
 
-// Reads a form's field of notes, for an opening or any other theme.
-pub fn read_notes(typed: Str) -> Opening {
-  notation.read_opening(typed) catch mistake {
+// Reads a form's field of notes, and shows any mistake at that field.
+pub fn read_notes(typed: Str) -> ThemeNotes {
+  notation.read_theme_notes(typed) catch mistake {
     fail calls.invalid(mistake.message(), field: "notes")
   }
 }

@@ -1,7 +1,7 @@
 // Decides which pieces a search finds, and in what order. It's given only the notes of their
 // themes, oldest piece first, so not even a title that names a key can move one.
 import ../share/contour { Step, min_presses_from_middle }
-import ../share/notes { Opening }
+import ../share/notes { ThemeNotes }
 import ./slips
 
 // `position` says which of the pieces this is, `theme` which of its themes, and `start` which note
@@ -21,7 +21,7 @@ fn Match.is_close(self) -> Bool {
 fn Match.sort_key(self) -> (Int, Int) { (-@score(), @slips) }
 
 // The list is never cut short, since the right piece could be last among many that are as close.
-pub fn search(presses: [Step], pieces: [List<Opening>]) -> List<Match> {
+pub fn search(presses: [Step], pieces: [List<ThemeNotes>]) -> List<Match> {
   claim every i in 1..result.size { comes_before(result[i - 1], result[i]) }
   claim every i in 0..pieces.size {
     (any found in result { found.position == i }) == is_close_enough(presses, contours(pieces[i]))
@@ -30,7 +30,7 @@ pub fn search(presses: [Step], pieces: [List<Opening>]) -> List<Match> {
   rank(presses, pieces.map(themes => contours(themes)))
 }
 
-pub fn contours(themes: [Opening]) -> List<List<Step>> {
+pub fn contours(themes: [ThemeNotes]) -> List<List<Step>> {
   claim result.size == themes.size
   claim every i in 0..themes.size { result[i] == contour.of(themes[i]) }
 
@@ -193,15 +193,15 @@ pub spec fn score_of(found: Match) -> Int {
 // ## What follows from them
 
 // Whether each theme of a piece has been moved to a key of its own.
-pub spec fn are_transposed(themes: [Opening], moved: [Opening]) -> Bool {
+pub spec fn are_transposed(themes: [ThemeNotes], moved: [ThemeNotes]) -> Bool {
   moved.size == themes.size
     and every i in 0..themes.size { contour.is_transposed(themes[i], moved[i]) }
 }
 
 pub proof fn key_never_affects_rank(
   presses: [Step],
-  pieces: [List<Opening>],
-  moved: [List<Opening>],
+  pieces: [List<ThemeNotes>],
+  moved: [List<ThemeNotes>],
 ) {
   require moved.size == pieces.size
   require every i in 0..pieces.size { are_transposed(pieces[i], moved[i]) }

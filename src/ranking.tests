@@ -29,7 +29,7 @@ test "a third slip is only allowed from fifteen presses on" {
   expect order("UDUUUDUUUDUUUUU", ["U".repeat(20)]) == [0]
 }
 
-test "pressing on past a short opening earns it no more slips" {
+test "pressing on past a short theme earns it no more slips" {
   expect order("UDUUUDUUUUUUUUU", ["UUUUUUU"]).is_empty()
 }
 
@@ -44,7 +44,7 @@ test "the same tune in three keys matches equally well" {
     "F#5 F#5 C#6 C#6 D#6 D#6 C#6 B5",
     "Gb2 F#2 Db3 C#3 Eb3 Eb3 Db3 Cb3",
   ]
-  matches = search(contour.read("SUSDSDD"), in_keys.map(text => [notation.read_opening(text)]))
+  matches = search(contour.read("SUSDSDD"), in_keys.map(text => [notation.read_theme_notes(text)]))
   expect matches.map(found => (found.position, found.slips)) == [(0, 1), (1, 1), (2, 1)]
 }
 

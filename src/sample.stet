@@ -54,7 +54,7 @@ fn read_piece(line: Str) -> Piece {
   Piece {
     title,
     composer,
-    opening: notation.read_opening(notes) catch _ { panic("a sample's notes can be read") },
+    opening: notation.read_theme_notes(notes) catch _ { panic("a sample's notes can be read") },
   }
 }
 

@@ -8,7 +8,7 @@ import server/members
 import server/saved_state
 import server/store
 import ../share/editions { Description }
-import ../share/notes { LaterThemes, Opening, Theme }
+import ../share/notes { LaterThemes, ThemeNotes, Theme }
 import ../share/status { Status }
 import ./roles { Role }
 
@@ -25,7 +25,7 @@ pub type Composer = Text
 pub data Piece {
   title: Title,
   composer: Composer,
-  opening: Opening,
+  opening: ThemeNotes,
   later_themes: LaterThemes = [],
 }
 

@@ -19,6 +19,7 @@ view PieceScreen(id: Text) at "/pieces/{id}" in Layout {
   live entry = await Server.catalog.one(id)
   live me = await Server.account.me()
   live is_seller = @me?.is_seller == true
+  live later_theme_count = @entry.themes.size - 1  // The first is the opening.
 
   <title>{@entry.title}</title>
   <header>
@@ -29,7 +30,7 @@ view PieceScreen(id: Text) at "/pieces/{id}" in Layout {
     <ThemeCard entry={@entry} theme={theme} is_opening={i == 0} is_seller={@is_seller}/>
   }
   if @is_seller {
-    if @entry.themes.size <= max_later_themes {
+    if @later_theme_count < max_later_themes {
       <p>
         <a class="button" href="/pieces/{id}/new-theme"><Icon name={icons.plus}/>"Add a theme"</a>
       </p>
