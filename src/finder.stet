@@ -43,8 +43,7 @@ pub data Results {
 
 const page_size = 6
 
-// `presses` is written as it is in the address. A page that's past the end gives the last one, and
-// asking for long shots when there are none gives the likely pieces.
+// `presses` is written as it is in the address.
 export query search(
   db: State,
   presses: Text,
@@ -61,43 +60,67 @@ export query search(
   matches = ranking.search(steps, pieces.map(((_, piece)) => notes_of(piece)))
 
   likely_count = ranking.count_likely(matches)
-  long_shot_count = matches.size - likely_count
-  shown = if long_shot_count > 0 { group } else { Group.likely }
-  (from, total) = if shown is :likely { (0, likely_count) } else { (likely_count, long_shot_count) }
+  list = choose_list(group, likely_count, matches.size)
+  shown = choose_page(list, page)
 
-  page_count = max(1, total.ceil_div(page_size))
-  var results = Results {
-    group: shown,
-    found: [],
-    total,
-    page: page.clamp(1, page_count),
-    page_count,
-    long_shot_count,
-  }
-
-  first = from + (results.page - 1) * page_size
-  for index in first..min(first + page_size, from + total) {
-    invariant results.found.size == index - first
-    invariant every i, found in results.found {
-      found.rank == first + i + 1 and is_result_for(found, matches[first + i], pieces, steps)
+  var cards = List<Found>()
+  for index in shown.from..shown.to {
+    invariant cards.size == index - shown.from
+    invariant every i, found in cards {
+      found.rank == shown.from + i + 1
+        and is_result_for(found, matches[shown.from + i], pieces, steps)
     }
 
-    Match { position, theme, start, .. } = matches[index]
-    (id, piece) = pieces[position]
-    results.found.push(Found {
-      entry: catalog.entry_for(db, id),
-      rank: index + 1,
-      theme,
-      start,
-      verdict: verdict_on(matches[index], steps.size),
-      marks: slips.explain(steps, contour.of(piece.themes()[theme].notes)[start..]),
-    })
+    cards.push(card_for(db, pieces, matches[index], index + 1, steps))
   }
 
-  results
+  Results {
+    group: list.group,
+    found: cards,
+    total: list.total(),
+    page: shown.number,
+    page_count: shown.count,
+    long_shot_count: matches.size - likely_count,
+  }
 }
 
 fn notes_of(piece: Piece) -> List<ThemeNotes> { piece.themes().map(theme => theme.notes) }
+
+// Each of these has the search's matches at `from..to`. A page is one of `count` in its list.
+data MatchList { group: Group, from: Size, to: Size }
+data Page { number: Size, count: Size, from: Size, to: Size }
+
+fn MatchList.total(self) -> Size { @to - @from }
+
+// Asking for long shots when there are none gives the likely pieces.
+fn choose_list(asked: Group, likely_count: Size, match_count: Size) -> MatchList {
+  if asked is :long_shots and likely_count < match_count {
+    MatchList { group: :long_shots, from: likely_count, to: match_count }
+  } else {
+    MatchList { group: :likely, from: 0, to: likely_count }
+  }
+}
+
+// Asking for a page that isn't there gives the nearest. An empty list has one empty page.
+fn choose_page(list: MatchList, asked: Int) -> Page {
+  count = max(1, list.total().ceil_div(page_size))
+  number = asked.clamp(1, count)
+  from = list.from + (number - 1) * page_size
+  Page { number, count, from, to: min(from + page_size, list.to) }
+}
+
+fn card_for(db: State, pieces: [(Text, Piece)], best: Match, rank: Int, presses: [Step]) -> Found {
+  Match { position, theme, start, .. } = best
+  (id, piece) = pieces[position]
+  Found {
+    entry: catalog.entry_for(db, id),
+    rank,
+    theme,
+    start,
+    verdict: verdict_on(best, presses.size),
+    marks: slips.explain(presses, contour.of(piece.themes()[theme].notes)[start..]),
+  }
+}
 
 fn verdict_on(found: Match, press_count: Size) -> Verdict {
   if found.slips > 0 { return :slipped(found.slips) }
