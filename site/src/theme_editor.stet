@@ -4,17 +4,18 @@ import editing { Draft }
 import router
 import ../../src/pieces
 import ../../src/themes { Details }
+import ./editor { Editor }
 import ./layout { Field, Layout }
-import ./piece_editor { NotesField }
+import ./notes_field { NotesField }
 
 view NewThemeScreen(piece_id: Text) at "/pieces/{piece_id}/new-theme" in Layout {
   live piece = await Server.pieces.to_edit(piece_id)
   var draft = Draft<Details>.blank()
 
-  <title>"Add a theme to {@piece.title}"</title>
-  <h1>"Add a theme to {@piece.title}"</h1>
-  <form
-    class="card"
+  <Editor
+    heading="Add a theme to {@piece.title}"
+    save_label="Add the theme"
+    cancel_to="/pieces/{piece_id}"
     edits={edit @draft}
     key={piece_id}
     on.submit={
@@ -25,19 +26,7 @@ view NewThemeScreen(piece_id: Text) at "/pieces/{piece_id}/new-theme" in Layout 
   >
     <ThemeFields theme={edit @draft}/>
     <drafts.Autosave name="theme"/>
-    <footer>
-      <button
-        type="button"
-        on.click={
-          form.reset()
-          router.push("/pieces/{piece_id}")
-        }
-      >
-        "Cancel"
-      </button>
-      <button class="primary">"Add the theme"</button>
-    </footer>
-  </form>
+  </Editor>
 }
 
 view EditThemeScreen(piece_id: Text, id: Text) at "/pieces/{piece_id}/themes/{id}" in Layout {
@@ -45,10 +34,10 @@ view EditThemeScreen(piece_id: Text, id: Text) at "/pieces/{piece_id}/themes/{id
   live saved = await Server.themes.to_edit(piece_id, id)
   var draft = Draft.of(@saved)
 
-  <title>"Edit {@piece.title}: {@saved.name}"</title>
-  <h1>"Edit {@piece.title}: {@saved.name}"</h1>
-  <form
-    class="card"
+  <Editor
+    heading="Edit {@piece.title}: {@saved.name}"
+    save_label="Save"
+    cancel_to="/pieces/{piece_id}"
     edits={edit @draft}
     key={id}
     on.submit={
@@ -58,19 +47,7 @@ view EditThemeScreen(piece_id: Text, id: Text) at "/pieces/{piece_id}/themes/{id
   >
     <ThemeFields theme={edit @draft}/>
     <drafts.Autosave name="theme"/>
-    <footer>
-      <button
-        type="button"
-        on.click={
-          form.reset()
-          router.push("/pieces/{piece_id}")
-        }
-      >
-        "Cancel"
-      </button>
-      <button class="primary">"Save"</button>
-    </footer>
-  </form>
+  </Editor>
 }
 
 view ThemeFields(edit theme: Draft<Details>) {

@@ -1,0 +1,1 @@
+textarea { min-height: 3rem }

@@ -1,3 +1,0 @@
-/* The piano needs more room than a form usually has. */
-form { max-width: none }
-textarea { min-height: 3rem }
