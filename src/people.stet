@@ -89,9 +89,9 @@ export mutation set_role(
   role: Role,
 ) -> List<EndedInvitation> {
   roles.check_at_least(staff.role, :admin)
-  demotes_admin = role is not :admin and is_accepted_admin(tx, id)
+  was = standing_of(tx, id)
   members.set_role(edit tx, id, role.rank(), members.as_staff(staff), database)
-  if demotes_admin { end_staff_invitations(staff, edit db, edit tx) } else { [] }
+  end_invitations_if_removed(staff, edit db, edit tx, id, was)
 }
 
 // For someone who has left. They're signed out and can't sign in, and their copies are put back.
@@ -110,18 +110,43 @@ export mutation set_disabled(
     return []
   }
 
-  disables_admin = is_accepted_admin(tx, id) and tx.members.get(id)?.disabled == false
+  was = standing_of(tx, id)
   members.disable(edit tx, id, members.as_staff(staff), database)
   reservations.put_back_all(edit db, staff, id, tx.now)
-  if disables_admin { end_staff_invitations(staff, edit db, edit tx) } else { [] }
+  end_invitations_if_removed(staff, edit db, edit tx, id, was)
 }
 
-fn is_accepted_admin(tx: Tx, id: Str) -> Bool {
-  tx.members.get(id) is some(member) and member.role >= Role.admin.rank() and not member.invited
+// ## Removing an admin
+
+// How much of an admin an account is. One who hasn't accepted has never been able to invite anyone,
+// and one who is disabled needs only to be enabled again.
+table Standing   | height: Int {
+  not_admin      | 0
+  disabled_admin | 1
+  admin          | 2
 }
 
-// It doesn't matter who sent one, since any admin can give an invitee a higher role.
-fn end_staff_invitations(staff: Staff, edit db: State, edit tx: Tx) -> List<EndedInvitation> {
+fn standing_of(tx: Tx, id: Str) -> Standing {
+  member = tx.members.get(id) else return :not_admin
+  if member.invited or member.role < Role.admin.rank() { return :not_admin }
+  if member.disabled { :disabled_admin } else { :admin }
+}
+
+// A change removes an admin if it leaves her standing lower than it `was`. So demoting a disabled
+// admin counts, since it takes away the role that enabling her would give back. Disabling her again
+// takes nothing away, and mustn't end the invitations that were sent since.
+//
+// Every invitation to the staff then ends, whoever sent it, since any admin can give an invitee a
+// higher role.
+fn end_invitations_if_removed(
+  staff: Staff,
+  edit db: State,
+  edit tx: Tx,
+  id: Str,
+  was: Standing,
+) -> List<EndedInvitation> {
+  if standing_of(tx, id).height >= was.height { return [] }
+
   var ended = List<EndedInvitation>()
   for member in tx.members.list().items {
     role = roles.with_rank(member.role)
