@@ -5,7 +5,9 @@ import server/scenarios { wait }
 import ../share/editions { Description, Instrument, Level }
 import ../share/status { Status }
 import ./helpers/accounts { invited, joined, joined_as, signed_in }
-import ./helpers/shops { Shop, close_shop_for, entry, first_steps, ode, reserving, sample_shop, shop_with }
+import ./helpers/shops {
+  Shop, close_shop_for, entry, first_steps, ode, reserving, sample_shop, shop_with,
+}
 import ./main { play }
 import ./pieces
 import ./reservations

@@ -2,7 +2,9 @@ import tasks
 import test_tabs { css, role }
 import server/scenarios { anonymous, kill, start }
 import ./helpers/accounts { joined, signed_in }
-import ./helpers/shops { Shop, chorus, entry, id_of_piece, ode, sample_shop, shop_with, shop_with_chorus, twinkle }
+import ./helpers/shops {
+  Shop, chorus, entry, id_of_piece, ode, sample_shop, shop_with, shop_with_chorus, twinkle,
+}
 import ./main { play }
 import ./pieces
 
